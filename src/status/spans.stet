@@ -1,0 +1,130 @@
+// Arithmetic on runs of calendar days, which may overlap and come in any order.
+pub module
+
+import time { Date, DayNumber }
+
+// Both ends are included.
+pub data Span { first: DayNumber, last: DayNumber } where first <= last
+
+pub fn Span.size(self) -> Int { @last - @first + 1 }
+
+pub fn Span.has(self, day: Int) -> Bool { @first <= day <= @last }
+
+pub fn Span.contains(self, other: Span) -> Bool { @first <= other.first and other.last <= @last }
+
+// Returns the days that both spans have, or none if they share no day.
+pub fn Span.overlap(self, other: Span) -> Span? {
+  first = max(@first, other.first)
+  last = min(@last, other.last)
+  if first <= last { Span { first, last } } else { none }
+}
+
+pub spec fn covers(spans: [Span], day: Int) -> Bool {
+  any span in spans { span.first <= day <= span.last }
+}
+
+// Joins spans that have fewer than `gap` free days between them, and returns them earliest first.
+pub fn join(spans: [Span], gap: Size) -> List<Span> {
+  // No span is lost or cut in two.
+  claim every span in spans {
+    any run in result { run.contains(span) }
+  }
+
+  // What's left apart has a break of at least the gap.
+  claim every j in 0..result.size {
+    every i in 0..j { result[j].first - result[i].last > gap }
+  }
+
+  // Nothing is joined across such a break.
+  claim every run in result { is_unbroken(run, spans, gap) }
+
+  sorted = spans.sorted_by(span => span.first)
+  var runs = List<Span>()
+  for at, span in sorted {
+    invariant every i in 0..at {
+      any run in runs { run.contains(sorted[i]) }
+    }
+
+    invariant every run in runs { at > 0 and run.first <= sorted[at - 1].first }
+    invariant every j in 0..runs.size {
+      every i in 0..j { runs[j].first - runs[i].last > gap }
+    }
+
+    invariant every run in runs { is_unbroken(run, spans, gap) }
+
+    if runs.last() is some(run) and span.first - run.last - 1 < gap {
+      runs[runs.size - 1] = Span { first: run.first, last: max(run.last, span.last) }
+    } else {
+      runs.push(span)
+    }
+  }
+
+  runs
+}
+
+// The run begins and ends on a covered day, and none of its days is the last of `gap` free ones.
+pub spec fn is_unbroken(run: Span, spans: [Span], gap: Int) -> Bool {
+  covers(spans, run.first)
+    and covers(spans, run.last)
+    and every day in run.first..=run.last { is_in_reach(spans, day, gap) }
+}
+
+spec fn is_in_reach(spans: [Span], day: Int, gap: Int) -> Bool {
+  any span in spans {
+    span.first <= day and (day <= span.last or day - span.last < gap)
+  }
+}
+
+// Goes through the calendar from `from` up to but not including `to`, and counts the covered days.
+pub spec fn days_covered(spans: [Span], from: Int, to: Int) -> Int {
+  decreases to - from
+  claim 0 <= result <= max(to - from, 0)
+
+  if to <= from {
+    0
+  } else {
+    days_covered(spans, from, to - 1) + Int(covers(spans, to - 1))
+  }
+}
+
+// Counts the days of `period` that are in at least one of the spans.
+pub fn count_days(spans: [Span], period: Span) -> Int {
+  claim result == days_covered(spans, period.first, period.last + 1)
+
+  sorted = spans.sorted_by(span => span.first)
+  end = period.last + 1
+  var count = 0, next: Int = period.first  // The days before `next` have been dealt with.
+  for at, span in sorted {
+    invariant period.first <= next <= end
+    invariant count == days_covered(spans, period.first, next)
+    invariant next == end or every i in 0..at { sorted[i].last < next }
+
+    from = min(max(span.first, next), end)
+    to = min(max(span.last + 1, from), end)
+    proof free_stretch(spans, period.first, next, from)
+    proof covered_stretch(spans, period.first, from, to)
+    count += to - from
+    next = to
+  }
+
+  proof free_stretch(spans, period.first, next, end)
+  count
+}
+
+proof fn free_stretch(spans: [Span], start: Int, from: Int, to: Int) {
+  require start <= from <= to
+  require from == to or every span in spans { span.last < from or to <= span.first }
+  decreases to - from
+  claim days_covered(spans, start, to) == days_covered(spans, start, from)
+
+  if from < to { free_stretch(spans, start, from, to - 1) }
+}
+
+proof fn covered_stretch(spans: [Span], start: Int, from: Int, to: Int) {
+  require start <= from <= to
+  require from == to or any span in spans { span.first <= from and to <= span.last + 1 }
+  decreases to - from
+  claim days_covered(spans, start, to) == days_covered(spans, start, from) + to - from
+
+  if from < to { covered_stretch(spans, start, from, to - 1) }
+}
