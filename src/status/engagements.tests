@@ -1,0 +1,74 @@
+import ./samples { contract, date, invoice, shift }
+
+// February and March, which have 59 days, lie between the two contracts.
+fn renewed() -> Freelancer {
+  Freelancer {
+    id: "F1",
+    name: "An",
+    contracts: [
+      contract("B", "2026-04-01", "2026-04-30"),
+      contract("A", "2026-01-01", "2026-01-31"),
+    ],
+  }
+}
+
+fn found(freelancer: Freelancer, gap: Size) -> List<Engagement> {
+  find(freelancer, date("2026-12-31"), gap)
+}
+
+test "renewals are one engagement only if they're less than the gap apart" {
+  expect found(renewed(), 60).map(one => one.engaged_days) == [61]
+  expect found(renewed(), 59).map(one => one.engaged_days) == [31, 30]
+}
+
+test "a day that's in two contracts, an invoice and a log counts once" {
+  var freelancer = renewed()
+  freelancer.contracts.push(contract("C", "2026-01-20", "2026-02-02"))
+  freelancer.invoices = [invoice("2026-01-01", "2026-01-31", 1)]
+  freelancer.work_logs = [shift("2026-01-21", "09:00", "18:00")]
+  expect found(freelancer, 60).map(one => (one.engaged_days, one.contracted_days)) == [(63, 63)]
+}
+
+test "work that's logged during a break on paper closes the break" {
+  freelancer = Freelancer { ..renewed(), work_logs: [WorkLog { date: date("2026-03-02") }] }
+  expect found(freelancer, 30).map(one => (one.engaged_days, one.contracted_days)) == [(62, 61)]
+}
+
+test "so does work that's invoiced" {
+  freelancer = Freelancer { ..renewed(), invoices: [invoice("2026-02-15", "2026-03-14", 1)] }
+  expect found(freelancer, 30).map(one => (one.engaged_days, one.contracted_days)) == [(89, 61)]
+}
+
+test "work with no contract near it is an engagement of its own" {
+  freelancer = Freelancer { ..renewed(), invoices: [invoice("2026-09-01", "2026-09-30", 1)] }
+  expect found(freelancer, 30).map(one => one.contracts.size) == [1, 1, 0]
+}
+
+test "days after the assessment don't count" {
+  running = Contract { id: "A", from: date("2026-12-01"), to: each(none, some(date("9999-12-31"))) }
+  freelancer = Freelancer {
+    ..renewed(),
+    contracts: [running, contract("B", "2027-01-01", "2027-06-30")],
+  }
+
+  expect found(freelancer, 30).map(one => (one.engaged_days, one.contracts.size)) == [(31, 1)]
+}
+
+test "each engagement gets only its own evidence" {
+  freelancer = Freelancer {
+    ..renewed(),
+    invoices: [invoice("2026-01-01", "2026-01-31", 1)],
+    other_income: [invoice("2025-01-01", "2026-12-31", 2), invoice("2026-02-01", "2026-03-31", 3)],
+    work_logs: [shift("2026-04-01", "09:00", "18:00")],
+    answers: [Answers { by: "Lead", about: date("2026-04-30") }],
+  }
+
+  both = found(freelancer, 30)
+  expect both.map(one => one.contracts.map(signed => signed.id).join(",")) == ["A", "B"]
+  expect both.map(one => one.invoices.size) == [1, 0]
+  expect both.map(one => one.other_income.size) == [1, 1]
+  expect both.map(one => one.work_logs.size) == [0, 1]
+  expect both.map(one => one.answers.size) == [0, 1]
+}
+
+expect found(Freelancer { id: "F1", name: "An" }, 30).is_empty()

@@ -1,0 +1,81 @@
+// What the company has on file about its freelancers. Every period includes both of its ends.
+pub module
+
+import json { Json }
+import time { Date, TimeOfDay }
+import ./spans { Span }
+
+// `as_of` is the day of the assessment. No later day is counted.
+pub data Records { as_of: Date, freelancers: List<Freelancer> }
+
+pub data Freelancer {
+  id: Text,
+  name: Text,
+  contracts: List<Contract> = [],
+  invoices: List<Invoice> = [],  // to this company
+  // from other clients, where 0 dong declares that there was none
+  other_income: List<Invoice> = [],
+  work_logs: List<WorkLog> = [],
+  answers: List<Answers> = [],
+}
+
+// A contract with no `to` is open-ended.
+pub data Contract { id: Text, from: Date, to: Date? = none, terms: Terms = Terms {} }
+  where from <= (to else from), "ends before it starts"
+
+// What a contract says of each factor, or none where it's silent. Its dates speak for continuity.
+pub data Terms {
+  fixed_hours: Bool? = none,
+  financial_dependence: Bool? = none,
+  supervision: Bool? = none,
+  company_equipment: Bool? = none,
+  personal_service: Bool? = none,
+}
+
+pub type Dong = Int where it >= 0
+
+// The dates are the first and last days of the work that's billed.
+pub data Invoice { from: Date, to: Date, dong: Dong } where from <= to, "ends before it starts"
+
+// A shift that ends before it starts runs past midnight, and belongs to the day on which it began.
+pub data WorkLog { date: Date, start: TimeOfDay? = none, end: TimeOfDay? = none }
+  where (start is none) == (end is none), "must have both start and end, or neither"
+
+// One person's answers about the engagement that was running on the day `about`.
+pub data Answers {
+  by: Text,
+  about: Date,
+  supervision: Bool? = none,
+  company_equipment: Bool? = none,
+  personal_service: Bool? = none,
+}
+
+pub Records is Json
+
+// Unknown names are refused, since misspelled evidence would otherwise go unseen.
+pub fn Records.from_json(source: [u8]) -> Records fails json.Error {
+  json.decode_strict<Records>(source)
+}
+
+// Returns the days for which the contract has run, or none if it has yet to start.
+pub fn Contract.span(self, as_of: Date) -> Span? { elapsed(@from, @to else as_of, as_of) }
+
+pub fn Invoice.span(self) -> Span { Span { first: @from.day_number(), last: @to.day_number() } }
+
+pub fn Freelancer.contracted_spans(self, as_of: Date) -> List<Span> {
+  @contracts.filter_map(contract => contract.span(as_of))
+}
+
+// Practice outranks a contract's dates too, so a day that was invoiced or logged counts as engaged
+// even if no contract covers it.
+pub fn Freelancer.engaged_spans(self, as_of: Date) -> List<Span> {
+  invoiced = @invoices.filter_map(invoice => elapsed(invoice.from, invoice.to, as_of))
+  logged = @work_logs.filter_map(log => elapsed(log.date, log.date, as_of))
+  @contracted_spans(as_of) + invoiced + logged
+}
+
+fn elapsed(from: Date, to: Date, as_of: Date) -> Span? {
+  first = from.day_number()
+  last = min(to.day_number(), as_of.day_number())
+  if first <= last { Span { first, last } } else { none }
+}
