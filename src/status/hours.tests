@@ -1,0 +1,71 @@
+import time { Date }
+import ./samples { date, shift }
+
+const usual = FixedHoursRule { min_logged_days: 2, tolerance_minutes: 30, min_percent: 80 }
+
+expect Hours { logged_days: 10, regular_days: 8 }.are_fixed(usual) == true
+expect Hours { logged_days: 1000, regular_days: 799 }.are_fixed(usual) == false
+expect Hours { logged_days: 2, regular_days: 1 }.are_fixed(usual) == false
+expect Hours { logged_days: 1, regular_days: 1 }.are_fixed(usual) is none
+
+test "a lunch break or a repeated entry is still one day, and a log with no times is none" {
+  logs = [
+    shift("2026-03-02", "13:00", "18:00"),
+    shift("2026-03-03", "09:00", "18:00"),
+    shift("2026-03-03", "09:00", "18:00"),
+    shift("2026-03-02", "09:00", "12:00"),
+    WorkLog { date: date("2026-03-04") },
+  ]
+
+  expect measure(logs, usual) == Hours { logged_days: 2, regular_days: 2 }
+}
+
+test "the tolerance reaches both ways from the schedule" {
+  early = shift("2026-03-02", "08:30", "17:30")
+  expect measure([early, shift("2026-03-03", "09:30", "18:30")], usual).regular_days == 2
+  expect measure([early, shift("2026-03-03", "09:31", "18:30")], usual).regular_days == 1
+  expect measure([early, shift("2026-03-03", "09:30", "18:31")], usual).regular_days == 1
+}
+
+test "a night shift is regular whether it ends, starts or pauses around midnight" {
+  ends = [shift("2026-03-02", "16:00", "23:55"), shift("2026-03-03", "16:00", "00:05")]
+  starts = [shift("2026-03-02", "00:05", "08:00"), shift("2026-03-02", "23:55", "08:00")]
+  pauses = [
+    shift("2026-03-02", "22:00", "02:00"),
+    shift("2026-03-03", "03:00", "06:00"),
+    shift("2026-03-03", "22:00", "02:00"),
+    shift("2026-03-04", "03:00", "06:00"),
+  ]
+
+  two_nights = Hours { logged_days: 2, regular_days: 2 }
+  expect measure(ends, usual) == two_nights
+  expect measure(starts, usual) == two_nights
+  expect measure(pauses, usual) == two_nights
+}
+
+type Minute = Int where 0 <= it <= 12
+type Slack = Int where 0 <= it <= 3
+
+test "the search finds as many days as trying every schedule" (
+  minutes: List<(Minute, Minute)>,
+  tolerance: Slack,
+) {
+  var logs = List<WorkLog>(), best = 0
+  for day, (start, end) in minutes {
+    logs.push(WorkLog {
+      date: Date.from_day_number(day),
+      start: TimeOfDay.of(9, start, 0),
+      end: TimeOfDay.of(18, end, 0),
+    })
+  }
+
+  for start in 0..=12 {
+    for end in 0..=12 {
+      fits = minutes.count(day => max((day.0 - start).abs(), (day.1 - end).abs()) <= tolerance)
+      best = max(best, fits)
+    }
+  }
+
+  hours = measure(logs, FixedHoursRule { ..usual, tolerance_minutes: tolerance })
+  expect hours == Hours { logged_days: minutes.size, regular_days: best }
+}
