@@ -1,0 +1,43 @@
+import ./records { Dong }
+import ./samples { invoice }
+
+const three_quarters = DependenceRule { min_percent: 75 }
+
+fn year(dong: Dong) -> Invoice { invoice("2026-01-01", "2026-12-31", dong) }
+fn january(dong: Dong) -> Invoice { invoice("2026-01-01", "2026-01-31", dong) }
+
+expect Income { from_company: 750, from_others: 250 }.is_dependent(three_quarters)
+expect not Income { from_company: 750, from_others: 251 }.is_dependent(three_quarters)
+
+test "a year of other income is compared only with the month that was invoiced" {
+  expect measure([january(900)], [year(3650)], year(0).span())
+    == Income { from_company: 900, from_others: 310 }
+}
+
+test "two invoices for one month don't count that month's other income twice" {
+  expect measure([january(400), january(500)], [year(3650)], year(0).span())
+    == Income { from_company: 900, from_others: 310 }
+}
+
+test "the part of an invoice that's still to be worked is left out" {
+  expect measure([year(7300)], [year(3650)], january(0).span())
+    == Income { from_company: 620, from_others: 310 }
+}
+
+test "declaring no other income isn't the same as declaring nothing" {
+  period = year(0).span()
+  expect measure([january(900)], [year(0)], period) == Income { from_company: 900, from_others: 0 }
+  expect measure([january(900)], [], period) is none
+  expect measure([january(900)], [invoice("2026-02-01", "2026-02-28", 5)], period) is none
+}
+
+test "with no invoices, or no income at all, there's no share" {
+  expect measure([], [year(3650)], year(0).span()) is none
+  expect measure([january(0)], [year(0)], year(0).span()) is none
+}
+
+test "the largest amounts don't overflow" {
+  most = year(Int.max_value())
+  income = measure([most, most, most], [most], most.span()) else panic("there's income")
+  expect income.is_dependent(three_quarters)
+}
