@@ -3,6 +3,7 @@ pub module
 
 import json { Json }
 import time { Date, TimeOfDay }
+import ./factors { Factor }
 import ./spans { Span }
 
 // `as_of` is the day of the assessment. No later day is counted.
@@ -55,6 +56,17 @@ pub Records is Json
 // Unknown names are refused, since misspelled evidence would otherwise go unseen.
 pub fn Records.from_json(source: [u8]) -> Records fails json.Error {
   json.decode_strict<Records>(source)
+}
+
+pub fn Terms.say(self, factor: Factor) -> Bool? {
+  match factor {
+    :continuity => none
+    :fixed_hours => @fixed_hours
+    :financial_dependence => @financial_dependence
+    :supervision => @supervision
+    :company_equipment => @company_equipment
+    :personal_service => @personal_service
+  }
 }
 
 // Returns the days for which the contract has run, or none if it has yet to start.

@@ -1,0 +1,94 @@
+// Sets what the contracts say of a factor beside what really happened, and decides which stands.
+pub module
+
+import ./engagements { Engagement }
+import ./factors { Factor }
+import ./hours { Hours }
+import ./income { Income }
+import ./records { Answers, Contract }
+import ./rules { Rules }
+
+pub type Leaning = employment | independence | unknown
+
+pub data Finding {
+  factor: Factor,
+  points_to: Leaning,
+  in_practice: Bool?,                  // This is none if there's no evidence of practice.
+  contradicted_contracts: List<Text>,  // the ids of those whose term says the opposite
+}
+
+// The evidence of how the work was done.
+pub data Practice {
+  engaged_days: Int,
+  hours: Hours,
+  income: Income?,
+  supervision: Replies,
+  company_equipment: Replies,
+  personal_service: Replies,
+}
+
+// The people who gave each answer to one question.
+pub data Replies { yes: List<Text>, no: List<Text> }
+
+pub fn Practice.of(engagement: Engagement, rules: Rules) -> Practice {
+  Practice {
+    engaged_days: engagement.engaged_days,
+    hours: hours.measure(engagement.work_logs, rules.fixed_hours),
+    income: income.measure(engagement.invoices, engagement.other_income, engagement.span),
+    supervision: replies(engagement.answers, given => given.supervision),
+    company_equipment: replies(engagement.answers, given => given.company_equipment),
+    personal_service: replies(engagement.answers, given => given.personal_service),
+  }
+}
+
+fn replies(answers: [Answers], question: pure fn(Answers) -> Bool?) -> Replies {
+  Replies {
+    yes: answers.filter(given => question(given) == true).map(given => given.by),
+    no: answers.filter(given => question(given) == false).map(given => given.by),
+  }
+}
+
+// Where people disagree, the answer that points to employment stands.
+pub fn Replies.answer(self) -> Bool? {
+  if not @yes.is_empty() { true } else if not @no.is_empty() { false } else { none }
+}
+
+// Returns whether the factor held, or none if the evidence doesn't say.
+pub fn Practice.shows(self, factor: Factor, rules: Rules) -> Bool? {
+  match factor {
+    :continuity => @engaged_days >= rules.continuity.min_days
+    :fixed_hours => @hours.are_fixed(rules.fixed_hours)
+    :financial_dependence => @income?.is_dependent(rules.financial_dependence)
+    :supervision => @supervision.answer()
+    :company_equipment => @company_equipment.answer()
+    :personal_service => @personal_service.answer()
+  }
+}
+
+pub fn decide(factor: Factor, in_practice: Bool?, contracts: [Contract]) -> Finding {
+  // Practice stands whatever the contracts say, and nothing else can show independence.
+  claim if in_practice == true { result.points_to == :employment }
+  claim (result.points_to == :independence) == (in_practice == false)
+
+  // Each term that practice contradicts is reported, and no other.
+  claim result.contradicted_contracts
+    == contracts
+      .filter(contract => {
+        in_practice is some(fact) and contract.terms.say(factor) is some(term) and term != fact
+      })
+      .map(contract => contract.id)
+
+  held = in_practice else {
+    is_admitted = contracts.any(contract => contract.terms.say(factor) == true)
+    points_to: Leaning = if is_admitted { :employment } else { :unknown }
+    return Finding { factor, points_to, in_practice, contradicted_contracts: [] }
+  }
+
+  contradicted = contracts.filter(contract => contract.terms.say(factor) == (not held))
+  Finding {
+    factor,
+    points_to: if held { :employment } else { :independence },
+    in_practice,
+    contradicted_contracts: contradicted.map(contract => contract.id),
+  }
+}

@@ -1,0 +1,73 @@
+import ./records { Freelancer, Terms }
+import ./samples { contract, date, demo_rules }
+
+fn signed(id: Text, supervision: Bool?) -> Contract {
+  contract(id, "2026-01-01", "2026-12-31", Terms { supervision })
+}
+
+fn outcome(practice: Bool?, paper: Bool?) -> (Leaning, Int) {
+  finding = decide(:supervision, practice, [signed("A", paper)])
+  (finding.points_to, finding.contradicted_contracts.size)
+}
+
+test "practice outranks paper in both directions" {
+  expect outcome(practice: true, paper: false) == (:employment, 1)
+  expect outcome(practice: false, paper: true) == (:independence, 1)
+}
+
+test "a term that agrees, or is missing, isn't contradicted" {
+  expect outcome(practice: true, paper: true) == (:employment, 0)
+  expect outcome(practice: true, paper: none) == (:employment, 0)
+  expect outcome(practice: false, paper: false) == (:independence, 0)
+  expect outcome(practice: false, paper: none) == (:independence, 0)
+}
+
+test "paper alone can show employment, but never independence" {
+  expect outcome(practice: none, paper: true) == (:employment, 0)
+  expect outcome(practice: none, paper: false) == (:unknown, 0)
+  expect outcome(practice: none, paper: none) == (:unknown, 0)
+}
+
+test "renewals can have different terms" {
+  contracts = [signed("A", true), signed("B", false), signed("C", none)]
+  expect decide(:supervision, true, contracts).contradicted_contracts == ["B"]
+  expect decide(:supervision, none, contracts).points_to == :employment
+}
+
+test "each term speaks of its own factor" {
+  terms = [
+    Terms { fixed_hours: true },
+    Terms { financial_dependence: true },
+    Terms { supervision: true },
+    Terms { company_equipment: true },
+    Terms { personal_service: true },
+  ]
+
+  for at, term in terms {
+    expect Factor.all.filter(factor => term.say(factor) == true) == [Factor.all[at + 1]]
+  }
+}
+
+fn practice_with(take answers: List<Answers>, as_of: Text = "2026-12-31") -> Practice {
+  freelancer = Freelancer { id: "F1", name: "An", contracts: [signed("A", none)], answers }
+  Practice.of(engagements.find(freelancer, date(as_of), 30)[0], demo_rules())
+}
+
+test "one yes outweighs any number of noes, and a blank is neither" {
+  about = date("2026-06-01")
+  practice = practice_with([
+    Answers { by: "Lead", about, supervision: false, company_equipment: false },
+    Answers { by: "An", about, supervision: true },
+    Answers { by: "HR", about, supervision: false },
+  ])
+
+  expect practice.supervision == Replies { yes: ["An"], no: ["Lead", "HR"] }
+  expect practice.shows(:supervision, demo_rules()) == true
+  expect practice.shows(:company_equipment, demo_rules()) == false
+  expect practice.shows(:personal_service, demo_rules()) is none
+}
+
+test "continuity begins on the day that the minimum is reached" {
+  expect practice_with([], "2026-12-30").shows(:continuity, demo_rules()) == false
+  expect practice_with([], "2026-12-31").shows(:continuity, demo_rules()) == true
+}
