@@ -31,6 +31,19 @@ pub data Practice {
 pub data Replies { yes: List<Text>, no: List<Text> }
 
 pub fn Practice.of(engagement: Engagement, rules: Rules) -> Practice {
+  // A question is answered no only if somebody said no, and nobody said yes.
+  claim sums_up(result.shows(:supervision, rules), engagement.answers, given => given.supervision)
+  claim sums_up(
+    result.shows(:company_equipment, rules),
+    engagement.answers,
+    given => given.company_equipment,
+  )
+  claim sums_up(
+    result.shows(:personal_service, rules),
+    engagement.answers,
+    given => given.personal_service,
+  )
+
   Practice {
     engaged_days: engagement.engaged_days,
     hours: hours.measure(engagement.work_logs, rules.fixed_hours),
@@ -39,6 +52,11 @@ pub fn Practice.of(engagement: Engagement, rules: Rules) -> Practice {
     company_equipment: replies(engagement.answers, given => given.company_equipment),
     personal_service: replies(engagement.answers, given => given.personal_service),
   }
+}
+
+spec fn sums_up(shown: Bool?, answers: [Answers], question: fn(Answers) -> Bool?) -> Bool {
+  if any given in answers { question(given) == true } { return shown == true }
+  if any given in answers { question(given) == false } { shown == false } else { shown is none }
 }
 
 fn replies(answers: [Answers], question: pure fn(Answers) -> Bool?) -> Replies {
