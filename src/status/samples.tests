@@ -1,11 +1,14 @@
 // Values that the library's tests share.
 import time { Date, TimeOfDay }
-import ./records { Contract, Invoice, Terms, WorkLog }
+import ./records { Contract, Dong, Invoice, Records, Terms, WorkLog }
 import ./rules { Rules }
 
 pub const rules_json: Str = embed "../../demo/rules.json"
+pub const records_json: Str = embed "../../demo/records.json"
 
 pub fn demo_rules() -> Rules { Rules.from_json(rules_json) }
+
+pub fn demo_records() -> Records { Records.from_json(records_json) }
 
 pub fn date(text: Text) -> Date { Date.parse(text) else panic("that's a date") }
 
@@ -13,7 +16,7 @@ pub fn contract(id: Text, from: Text, to: Text, terms: Terms = Terms {}) -> Cont
   Contract { id, from: date(from), to: date(to), terms }
 }
 
-pub fn invoice(from: Text, to: Text, dong: records.Dong) -> Invoice {
+pub fn invoice(from: Text, to: Text, dong: Dong) -> Invoice {
   Invoice { from: date(from), to: date(to), dong }
 }
 
