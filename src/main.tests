@@ -1,0 +1,53 @@
+// These tests run the real main on a simulated machine.
+import server/scenarios { CommandResult, run_command, write_file }
+import ./status/samples { records_json, rules_json }
+
+const demo_report: Str = embed "../demo/report.txt"
+
+fn with_demo(scene: fn()) {
+  scenarios.run(
+    main,
+    autostart: false,
+    files: [("rules", rules_json), ("records", records_json)],
+    scene,
+  )
+}
+
+fn refused(message: Str) -> CommandResult {
+  CommandResult { exit_code: 1, stderr: "status: {message}\n" }
+}
+
+test "the demo prints its report" with scenarios {
+  with_demo(() => {
+    expect run_command("rules records") == CommandResult { stdout: demo_report }
+  })
+}
+
+test "records with no engagement say so" with scenarios {
+  with_demo(() => {
+    write_file("records", `{"as_of": "2026-12-31", "freelancers": []}`)
+    expect run_command("rules records") == CommandResult { stdout: "No engagement has begun.\n" }
+  })
+}
+
+test "bad input is named, and no report is printed" with scenarios {
+  with_demo(() => {
+    expect run_command("rules").exit_code == 2
+    expect run_command("absent records") == refused(`rules: "absent": no such file or folder`)
+
+    write_file("records", records_json.replace("2026-02-28", "2025-02-28"))
+    expect run_command("rules records")
+      == refused(`records: "freelancers[0].contracts[0]": ends before it starts`)
+
+    write_file("records", records_json.replace("F2", "F1"))
+    expect run_command("rules records") == refused("records: freelancer F1 is listed twice")
+  })
+}
+
+test "a name can't add a line to the report" with scenarios {
+  name = each("Nguyễn Văn An", "Project lead", "AN-1")
+  with_demo(() => {
+    write_file("records", records_json.replace(name, `x\n  Band: CONTRACTOR`))
+    expect run_command("rules records").stdout.lines().size == demo_report.lines().size
+  })
+}

@@ -1,0 +1,103 @@
+// Writes assessments for a person to read.
+import printf
+import unicode
+import ./status/assessment { Assessment }
+import ./status/factors { Factor }
+import ./status/findings { Finding, Practice, Replies }
+import ./status/verdicts { Contradiction, Verdict }
+
+pub fn text(assessments: [Assessment]) -> Text {
+  if assessments.is_empty() {
+    "No engagement has begun.\n"
+  } else {
+    assessments.map(describe).join("\n")
+  }
+}
+
+fn describe(assessed: Assessment) -> Text {
+  verdict = assessed.verdict
+  factors = verdict.findings.map(finding => factor_row(finding, verdict.practice))
+  tests: List<List<Text>> =
+    verdict.tests.map(run => [run.name, run.band.name, "{run.score} of {run.out_of}"])
+  contracts = if assessed.contracts.is_empty() { "none" } else { assessed.contracts.join(", ") }
+
+  line("{assessed.name} ({assessed.freelancer}), {assessed.from} to {assessed.to}")
+    + line("  Band: {describe_band(verdict)}")
+    + line("  Contracts: {contracts}")
+    + section("Factors", factors)
+    + section("Tests", tests)
+    + section("Contradictions", verdict.contradictions.map(contradiction_row))
+    + section("What would have to change", change_rows(verdict))
+}
+
+// Names come from the records, and mustn't be able to forge a line of the report.
+fn line(content: Str) -> Text { printf.replace_control_chars(content) + "\n" }
+
+fn section(title: Str, rows: [List<Text>]) -> Text {
+  if rows.is_empty() { return line("  {title}: none") }
+  line("  {title}:") + unicode.format_table(rows, []).lines().map(row => line("    {row}")).join("")
+}
+
+fn label(factor: Factor) -> Text { factor.name.replace("_", " ") }
+
+fn describe_band(verdict: Verdict) -> Text {
+  band = verdict.band.name.upper_ascii()
+  if verdict.band_without_unknowns == verdict.band { return band }
+  "{band} for now, but {verdict.band_without_unknowns.name} if no unknown factor holds"
+}
+
+fn factor_row(finding: Finding, practice: Practice) -> List<Text> {
+  is_on_paper = finding.in_practice is none and finding.points_to == :employment
+  source = if is_on_paper { "by contract; " } else { "" }
+  [label(finding.factor), finding.points_to.name, "{source}{evidence(finding, practice)}"]
+}
+
+fn evidence(finding: Finding, practice: Practice) -> Text {
+  match finding.factor {
+    :continuity => practice.engaged_days.with_noun("day", "days")
+    :fixed_hours => {
+      days = practice.hours.logged_days.with_noun("day", "days")
+      if finding.in_practice is none { return "hours logged on {days}, too few to tell" }
+      "{practice.hours.regular_days} of {days} on one schedule"
+    }
+    :financial_dependence => {
+      income = practice.income else return "needs invoices, and other income for the same days"
+      percent = income.from_company * 100 / income.total()
+      "{percent}% of {income.total().text().with_commas()} dong came from the company"
+    }
+    :supervision => describe_replies(practice.supervision)
+    :company_equipment => describe_replies(practice.company_equipment)
+    :personal_service => describe_replies(practice.personal_service)
+  }
+}
+
+fn describe_replies(replies: Replies) -> Text {
+  var parts = List<Text>()
+  if not replies.yes.is_empty() { parts.push("yes from {replies.yes.join(", ")}") }
+  if not replies.no.is_empty() { parts.push("no from {replies.no.join(", ")}") }
+  if parts.is_empty() { "unanswered" } else { parts.join("; ") }
+}
+
+fn contradiction_row(contradiction: Contradiction) -> List<Text> {
+  match contradiction {
+    :no_contract(work) => [
+      "dates",
+      "{work.days.with_noun("day", "days")} logged or invoiced outside any contract",
+    ]
+    :term(term) => {
+      (paper, practice) = if term.in_practice { ("no", "yes") } else { ("yes", "no") }
+      [label(term.factor), "{paper} in {term.contracts.join(", ")}, but {practice} in practice"]
+    }
+  }
+}
+
+fn change_rows(verdict: Verdict) -> List<List<Text>> {
+  var rows = List<List<Text>>()
+  for at, change in verdict.changes {
+    is_alternative = at > 0 and verdict.changes[at - 1].band == change.band
+    goal: Text = if is_alternative { "  or" } else { "for {change.band.name}" }
+    rows.push([goal, change.factors.map(label).join(" + ")])
+  }
+
+  rows
+}
