@@ -1,6 +1,7 @@
 // The command, which reads two files and prints what the library in status/ makes of them.
 import cli
 import io
+import json
 import system
 import ./report
 import ./status/assessment { Assessment }
@@ -11,6 +12,7 @@ import ./status/rules { Rules }
 data Options {
   rules: cli.File,    // the lawyer's rules, as JSON
   records: cli.File,  // contracts, invoices, work logs and answers, as JSON
+  json: Bool,         // print JSON in place of the report
 }
 
 Options is cli.Cli { rules as "RULES", records as "RECORDS" }
@@ -33,7 +35,13 @@ fn main() -> u8 {
     return io.report(1, "status: {system.unquoted_line(e.message)}")
   }
 
-  io.with_stdout(print => print(report.text(assessments))) catch e {
+  output = if options.json {
+    json.pretty(json.encode(assessments)) + "\n"
+  } else {
+    report.text(assessments)
+  }
+
+  io.with_stdout(print => print(output)) catch e {
     return io.report(3, "status: the output is incomplete: {e}")
   }
 

@@ -51,3 +51,17 @@ test "a name can't add a line to the report" with scenarios {
     expect run_command("rules records").stdout.lines().size == demo_report.lines().size
   })
 }
+
+test "the JSON holds all that the library found" with scenarios {
+  with_demo(() => {
+    printed = run_command("--json rules records").stdout
+    expect json.decode<List<Assessment>>(printed)
+      == assessment.assess(samples.demo_records(), samples.demo_rules())
+
+    document = json.parse(printed)
+    verdict = document.root().item(0).at("verdict")
+    expect verdict.at("band").text() == "employee"
+    expect verdict.at("contradictions").item(0).at("kind").text() == "no_contract"
+    expect verdict.at("changes").item(0).at("factors").item(1).text() == "supervision"
+  })
+}

@@ -1,6 +1,7 @@
 // The library's entry point, which assesses every engagement in a company's records.
 pub module
 
+import json { Json }
 import time { Date }
 import unicode
 import ./engagements { Engagement }
@@ -16,6 +17,8 @@ pub data Assessment {
   contracts: List<Text>,  // their ids
   verdict: Verdict,
 }
+
+pub Assessment is Json
 
 pub data Refusal { freelancer: Text, reason: Reason }
 pub type Reason = listed_twice | future_work(Date) | stray_answers(Date)

@@ -1,6 +1,7 @@
 // Applies the lawyer's rules to one engagement.
 pub module
 
+import json { Json }
 import ./changes { Change }
 import ./engagements { Engagement }
 import ./factors { Factor }
@@ -26,6 +27,8 @@ pub data TestResult { name: Text, band: Band, score: Int, out_of: Int }
 pub type Contradiction = term(ContradictedTerm) | no_contract(UncontractedWork)
 pub data ContradictedTerm { factor: Factor, contracts: List<Text>, in_practice: Bool }
 pub data UncontractedWork { days: Int }
+
+pub Contradiction is Json { tag = :member("kind") }
 
 pub fn judge(engagement: Engagement, rules: Rules) -> Verdict {
   claim result.practice == Practice.of(engagement, rules)
