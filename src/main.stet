@@ -3,8 +3,8 @@ import cli
 import io
 import json
 import system
+import status/status { Assessment }
 import ./report
-import ./status/assessment { Assessment }
 import ./status/records { Records }
 import ./status/rules { Rules }
 
@@ -24,7 +24,7 @@ fn assess_files(options: Options) -> List<Assessment> {
     fail BadInput { message: "rules: {e}" }
   }
 
-  assessment.assess(Records.from_json(io.read(options.records.path())), supplied) catch e {
+  status.assess(Records.from_json(io.read(options.records.path())), supplied) catch e {
     fail BadInput { message: "records: {e}" }
   }
 }

@@ -56,7 +56,7 @@ test "the JSON holds all that the library found" with scenarios {
   with_demo(() => {
     printed = run_command("--json rules records").stdout
     expect json.decode<List<Assessment>>(printed)
-      == assessment.assess(samples.demo_records(), samples.demo_rules())
+      == status.assess(samples.demo_records(), samples.demo_rules())
 
     document = json.parse(printed)
     verdict = document.root().item(0).at("verdict")

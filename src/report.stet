@@ -1,7 +1,7 @@
 // Writes assessments for a person to read.
 import printf
 import unicode
-import ./status/assessment { Assessment }
+import status/status { Assessment }
 import ./status/factors { Factor }
 import ./status/findings { Finding, Practice, Replies }
 import ./status/verdicts { Contradiction, Verdict }
