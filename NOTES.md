@@ -5,9 +5,14 @@
   unanswered would get the benefit of the contract's boilerplate. A term that points to employment
   does stand until practice contradicts it.
 - **What band does an engagement get while questions are open?** The one it would get if they all
-  went against the company. The best case is shown beside it.
+  went against the company, so a new freelancer with a thin file can show as an employee. The band
+  without the unknown factors is shown beside it.
 - **Do the days between two renewals count toward continuity?** We say no: the renewals are one
   engagement, but its length counts only the days that were contracted, invoiced or logged.
+- **Should recent practice weigh more than old?** We judge an engagement as a whole. So years of
+  free hours can outweigh a few recent months of fixed ones, an answer covers every renewal in its
+  engagement, and each contract's terms are compared with the whole engagement's practice.
+- **Whose answer stands when people disagree?** The one that points to employment. Both are shown.
 
 ## Rules that must always hold
 1. What really happened outranks any contract term that contradicts it, and the contradiction is
@@ -19,3 +24,19 @@
    band than an answer would have.
 5. The band is the most serious one that any of the lawyer's tests gives.
 6. Making a suggested change really reaches the band that it promises, and no part of it is needless.
+
+## Other rules
+- A break is the number of free days between two periods, so back-to-back contracts are 0 apart.
+- Work that's logged or invoiced outside every contract can close a break, or be an engagement of
+  its own, and is reported as a contradiction.
+- A contract that starts after `as_of` is ignored, and a freelancer with no engagement isn't listed.
+- The records are refused if a log or an invoice starts after `as_of`, if answers are about a day in
+  no engagement, or if two freelancers have the same id, ignoring case and surrounding spaces.
+- A working day runs from its first start to its last end, to the minute. A shift that ends before
+  it starts runs past midnight.
+- Hours also count as fixed if they're regular when days run from noon to noon, as for night shifts.
+- An invoice or other income is spread evenly over its days, and a part is rounded down to the dong.
+- Dependence is unknown until some other income, even 0, is declared for an invoiced day. After that,
+  days with none declared count as having none.
+- A suggested change says how the same engagement would be banded if those factors pointed to
+  independence. For an unknown factor, evidence may be all that it takes.
