@@ -77,7 +77,7 @@ assessments, whose fields are in [status.stet](src/status/status.stet) and
 - Periods less than the gap apart are one engagement, and no engagement spans a break as long as
   the gap. Each covered day of an engagement counts exactly once. Turning the records' dates into
   periods, and giving each engagement its own records, are only tested.
-- Where there's evidence of practice, it decides the factor, whatever any contract says. Nothing
+- Where practice shows whether a factor held, that decides it, whatever any contract says. Nothing
   else can make a factor point to independence.
 - A question shows independence only if somebody answered no and nobody answered yes.
 - Whatever the truth about the unknown factors, it wouldn't give a more serious band than the one
