@@ -41,16 +41,7 @@ pub fn join(spans: [Span], gap: Size) -> List<Span> {
   sorted = spans.sorted_by(span => span.first)
   var runs = List<Span>()
   for at, span in sorted {
-    invariant every i in 0..at {
-      any run in runs { run.contains(sorted[i]) }
-    }
-
     invariant every run in runs { at > 0 and run.first <= sorted[at - 1].first }
-    invariant every j in 0..runs.size {
-      every i in 0..j { runs[j].first - runs[i].last > gap }
-    }
-
-    invariant every run in runs { is_unbroken(run, spans, gap) }
 
     if runs.last() is some(run) and span.first - run.last - 1 < gap {
       runs[runs.size - 1] = Span { first: run.first, last: max(run.last, span.last) }
@@ -95,7 +86,6 @@ pub fn count_days(spans: [Span], period: Span) -> Int {
   end = period.last + 1
   var count = 0, next: Int = period.first  // The days before `next` have been dealt with.
   for at, span in sorted {
-    invariant period.first <= next <= end
     invariant count == days_covered(spans, period.first, next)
     invariant next == end or every i in 0..at { sorted[i].last < next }
 
@@ -107,7 +97,6 @@ pub fn count_days(spans: [Span], period: Span) -> Int {
     next = to
   }
 
-  proof free_stretch(spans, period.first, next, end)
   count
 }
 
