@@ -20,7 +20,10 @@ pub fn Hours.are_fixed(self, rule: FixedHoursRule) -> Bool? {
   // Having no logs doesn't show that the hours were free.
   claim if @logged_days == 0 { result is none }
 
-  if @logged_days < rule.min_logged_days { return none }
+  if @logged_days < rule.min_logged_days { none } else { @are_regular(rule) }
+}
+
+fn Hours.are_regular(self, rule: FixedHoursRule) -> Bool {
   @regular_days * 100 >= @logged_days * rule.min_percent
 }
 
@@ -28,9 +31,10 @@ pub fn measure(logs: [WorkLog], rule: FixedHoursRule) -> Hours {
   by_day = measure_from(midnight, logs, rule.tolerance_minutes)
   if by_day.are_fixed(rule) == true { return by_day }
 
-  // A regular night shift can look erratic when it's cut at midnight.
+  // A regular night shift can look erratic when it's cut at midnight. That mustn't pass for free
+  // hours, even if there are too few nights to show fixed ones.
   by_night = measure_from(noon, logs, rule.tolerance_minutes)
-  if by_night.are_fixed(rule) == true { by_night } else { by_day }
+  if by_night.are_regular(rule) { by_night } else { by_day }
 }
 
 fn measure_from(day_start: Int, logs: [WorkLog], tolerance: Size) -> Hours {

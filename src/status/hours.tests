@@ -1,4 +1,5 @@
 import time { Date }
+import ./rules { Percent }
 import ./samples { date, shift }
 
 const usual = FixedHoursRule { min_logged_days: 2, tolerance_minutes: 30, min_percent: 80 }
@@ -41,6 +42,54 @@ test "a night shift is regular whether it ends, starts or pauses around midnight
   expect measure(ends, usual) == two_nights
   expect measure(starts, usual) == two_nights
   expect measure(pauses, usual) == two_nights
+}
+
+test "too few regular nights show nothing, though they touch enough dates" {
+  nights = [
+    shift("2026-03-02", "22:00", "02:00"),
+    shift("2026-03-03", "03:00", "06:00"),
+    shift("2026-03-03", "22:00", "02:00"),
+    shift("2026-03-04", "03:00", "06:00"),
+  ]
+
+  rule = FixedHoursRule { ..usual, min_logged_days: 3 }
+  expect measure(nights, rule) == Hours { logged_days: 2, regular_days: 2 }
+  expect measure(nights, rule).are_fixed(rule) is none
+}
+
+type ClockHour = Int where 0 <= it < 24
+type Several = Int where 1 <= it <= 6
+
+// Both ends are in minutes since the start of day 0.
+fn worked(from: Int, to: Int) -> WorkLog {
+  WorkLog {
+    date: Date.from_day_number(from / 1440),
+    start: TimeOfDay.of(from / 60 % 24, from % 60, 0),
+    end: TimeOfDay.of(to / 60 % 24, to % 60, 0),
+  }
+}
+
+test "the same two shifts on every working day never show free hours" (
+  is_worked: [Bool; 7],
+  start: ClockHour,
+  before: Several,
+  pause: Several,
+  after: Several,
+  min_logged_days: Several,
+  min_percent: Percent,
+) {
+  var logs = List<WorkLog>()
+  for day in 0..7 {
+    if not is_worked[day] { continue }
+    began = 24 * day + start
+    resumed = began + before + pause
+    logs.push(worked(60 * began, 60 * (began + before)))
+    logs.push(worked(60 * resumed, 60 * (resumed + after)))
+  }
+
+  rule = FixedHoursRule { min_logged_days, tolerance_minutes: 0, min_percent }
+  expect measure(logs, rule).are_fixed(rule) != false
+  if logs.size / 2 >= min_logged_days { expect measure(logs, rule).are_fixed(rule) == true }
 }
 
 type Minute = Int where 0 <= it <= 12
