@@ -1,4 +1,5 @@
 import time { Date }
+import ./model
 import ./rules { Percent }
 import ./samples { date, shift }
 
@@ -117,4 +118,30 @@ test "the search finds as many days as trying every schedule" (
 
   hours = measure(logs, FixedHoursRule { ..usual, tolerance_minutes: tolerance })
   expect hours == Hours { logged_days: minutes.size, regular_days: best }
+}
+
+type Quarter = Int where 0 <= it < 4
+type Drift = Int where -2 <= it <= 2
+
+// A time that's within two minutes of midnight, 06:00, noon or 18:00.
+data NearQuarter { quarter: Quarter, drift: Drift, second: Minute }
+
+fn NearQuarter.clock(self) -> TimeOfDay? {
+  minute = (360 * @quarter + @drift).floor_mod(1440)
+  TimeOfDay.of(minute / 60, minute % 60, @second)
+}
+
+test "shifts around noon and midnight, in any order, match the model" (
+  shifts: List<(Drift, NearQuarter, NearQuarter)>,
+  min_logged_days: Several,
+  tolerance_minutes: Slack,
+  min_percent: Percent,
+) {
+  // The dates lie on both sides of day 0, where a division could round the wrong way.
+  logs = shifts.map(((day, start, end)) => {
+    WorkLog { date: Date.from_day_number(day), start: start.clock(), end: end.clock() }
+  })
+
+  rule = FixedHoursRule { min_logged_days, tolerance_minutes, min_percent }
+  expect measure(logs, rule) == model.hours_kept(logs, rule)
 }

@@ -1,3 +1,5 @@
+import time { Date }
+import ./model
 import ./records { Dong }
 import ./samples { invoice }
 
@@ -40,4 +42,26 @@ test "the largest amounts don't overflow" {
   most = year(Int.max_value())
   income = measure([most, most, most], [most], most.span()) else panic("there's income")
   expect income.is_dependent(three_quarters)
+}
+
+type Day = Int where 0 <= it <= 12
+
+fn billed(days: (Day, Day), dong: Dong) -> Invoice {
+  Invoice {
+    from: Date.from_day_number(min(days.0, days.1)),
+    to: Date.from_day_number(max(days.0, days.1)),
+    dong,
+  }
+}
+
+test "invoices and other income that overlap in any way match the model" (
+  ours: List<((Day, Day), Dong)>,
+  theirs: List<((Day, Day), Dong)>,
+  days: (Day, Day),
+) {
+  invoices = ours.map(one => billed(one.0, one.1))
+  other_income = theirs.map(one => billed(one.0, one.1))
+  period = billed(days, 0)
+  expect measure(invoices, other_income, period.span())
+    == model.income_on(period.from.through(period.to), invoices, other_income)
 }
