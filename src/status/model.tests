@@ -1,10 +1,206 @@
 // A slow, plain version of the library, written from README.md and NOTES.md. It goes through the
 // calendar a day at a time. It must share only the library's types, and none of its functions.
 import time { Date }
+import ./changes { Change }
+import ./factors { Factor }
+import ./findings { Finding, Practice, Replies }
 import ./hours { Hours }
 import ./income { Income }
-import ./records { Invoice, WorkLog }
-import ./rules { FixedHoursRule }
+import ./records { Answers, Contract, Freelancer, Invoice, WorkLog }
+import ./rules { Band, FixedHoursRule, Rules, Test }
+import ./status { Assessment }
+import ./verdicts { ContradictedTerm, Contradiction, TestResult, UncontractedWork, Verdict }
+
+// `calendar` has every day from the earliest record to `as_of`. The changes are in no set order.
+pub fn assessments(freelancer: Freelancer, calendar: [Date], rules: Rules) -> List<Assessment> {
+  engaged_days(freelancer, calendar, rules.renewal_gap_days).map(days => {
+    (from, to) = (days[0], days[days.size - 1])
+    var own = copy freelancer
+    own.contracts.retain(contract => days.any(day => runs_on(contract, day)))
+    own.work_logs.retain(log => days.has(log.date))
+    own.answers.retain(given => from <= given.about and given.about <= to)
+    Assessment {
+      freelancer: own.id,
+      name: own.name,
+      from,
+      to,
+      contracts: own.contracts.map(contract => contract.id),
+      verdict: verdict_on(own, days, rules),
+    }
+  })
+}
+
+// Returns the days of each engagement.
+fn engaged_days(freelancer: Freelancer, calendar: [Date], gap: Int) -> List<List<Date>> {
+  var runs = List<List<Date>>(), free_days = 0
+  for day in calendar {
+    starts = freelancer.contracts.filter(one => runs_on(one, day)).map(one => one.from)
+      + freelancer.invoices.filter(one => bills(one, day)).map(one => one.from)
+      + freelancer.work_logs.filter(log => log.date == day).map(log => log.date)
+    if starts.is_empty() {
+      free_days += 1
+      continue
+    }
+
+    is_after_break = free_days >= gap and starts.all(start => start == day)
+    if runs.is_empty() or is_after_break { runs.push([]) }
+    runs[runs.size - 1].push(day)
+    free_days = 0
+  }
+
+  runs
+}
+
+fn runs_on(contract: Contract, day: Date) -> Bool {
+  contract.from <= day and day <= (contract.to else day)
+}
+
+fn verdict_on(own: Freelancer, days: [Date], rules: Rules) -> Verdict {
+  practice = Practice {
+    engaged_days: days.size,
+    hours: hours_kept(own.work_logs, rules.fixed_hours),
+    income: income_on(days, own.invoices, own.other_income),
+    supervision: replies_to(own.answers, given => given.supervision),
+    company_equipment: replies_to(own.answers, given => given.company_equipment),
+    personal_service: replies_to(own.answers, given => given.personal_service),
+  }
+
+  var found = List<Finding>(), contradictions = List<Contradiction>()
+  uncontracted = days.count(day => not own.contracts.any(contract => runs_on(contract, day)))
+  if uncontracted > 0 {
+    contradictions.push(:no_contract(UncontractedWork { days: uncontracted }))
+  }
+
+  for at, fact in facts(practice, rules) {
+    factor = Factor.all[at]
+    var finding = Finding {
+      factor,
+      points_to: :unknown,
+      in_practice: fact,
+      contradicted_contracts: [],
+    }
+
+    if fact is some(in_practice) {
+      contracts = saying(own.contracts, at, not in_practice)
+      finding.points_to = if in_practice { :employment } else { :independence }
+      finding.contradicted_contracts = contracts
+      if contracts.size > 0 {
+        contradictions.push(:term(ContradictedTerm { factor, contracts, in_practice }))
+      }
+    } else if saying(own.contracts, at, true).size > 0 {
+      finding.points_to = :employment
+    }
+
+    found.push(finding)
+  }
+
+  known = found.filter(one => one.points_to == :employment).map(one => one.factor)
+  against = known + found.filter(one => one.points_to == :unknown).map(one => one.factor)
+  Verdict {
+    band: band_for(against, rules),
+    band_without_unknowns: band_for(known, rules),
+    practice,
+    findings: found,
+    tests: rules.tests.map(test => result_of(test, against)),
+    contradictions,
+    changes: smallest_changes(against, rules),
+  }
+}
+
+fn replies_to(answers: [Answers], question: fn(Answers) -> Bool?) -> Replies {
+  var replies = Replies { yes: [], no: [] }
+  for given in answers {
+    is_yes = question(given) else continue
+    if is_yes { replies.yes.push(given.by) } else { replies.no.push(given.by) }
+  }
+
+  replies
+}
+
+// Here and below, a list has an item for each factor, in the order of README.md.
+fn facts(practice: Practice, rules: Rules) -> List<Bool?> {
+  var all: List<Bool?> = [practice.engaged_days >= rules.continuity.min_days, none, none]
+  if practice.hours.logged_days >= rules.fixed_hours.min_logged_days {
+    all[1] = is_regular(practice.hours, rules.fixed_hours)
+  }
+
+  if practice.income is some(earned) {
+    percent = 100 * earned.from_company / (earned.from_company + earned.from_others)
+    all[2] = percent >= rules.financial_dependence.min_percent
+  }
+
+  for replies in [practice.supervision, practice.company_equipment, practice.personal_service] {
+    all.push(if replies.yes.size + replies.no.size == 0 { none } else { replies.yes.size > 0 })
+  }
+
+  all
+}
+
+fn saying(contracts: [Contract], factor: Int, term: Bool) -> List<Text> {
+  contracts.filter_map(contract => {
+    terms = contract.terms
+    all: List<Bool?> = [
+      none,
+      terms.fixed_hours,
+      terms.financial_dependence,
+      terms.supervision,
+      terms.company_equipment,
+      terms.personal_service,
+    ]
+
+    if all[factor] == term { some(contract.id) } else { none }
+  })
+}
+
+fn result_of(test: Test, against: [Factor]) -> TestResult {
+  match test {
+    :all(list) => {
+      missing = list.conditions.count(condition => not against.has(condition))
+      band: Band = if missing == 0 { list.band } else { :contractor }
+      out_of = list.conditions.size
+      TestResult { name: list.name, band, score: out_of - missing, out_of }
+    }
+    :weighted(card) => {
+      points: List<Int> = [
+        card.weights.continuity,
+        card.weights.fixed_hours,
+        card.weights.financial_dependence,
+        card.weights.supervision,
+        card.weights.company_equipment,
+        card.weights.personal_service,
+      ]
+
+      score = against.sum(factor => points[Int(factor)])
+      var band = Band.contractor
+      if card.borderline_at is some(mark) and mark <= score { band = :borderline }
+      if card.employee_at <= score { band = :employee }
+      TestResult { name: card.name, band, score, out_of: points.sum() }
+    }
+  }
+}
+
+fn band_for(against: [Factor], rules: Rules) -> Band {
+  bands = rules.tests.map(test => result_of(test, against).band)
+  [Band.employee, :borderline].first_where(band => bands.has(band)) else :contractor
+}
+
+fn smallest_changes(against: [Factor], rules: Rules) -> List<Change> {
+  tried = List.filled_by(1 << against.size, mask => {
+    var left = copy against
+    for at in reverse 0..against.size {
+      if ((mask >> at) & 1) == 1 { left.remove(at) }
+    }
+
+    changed = Factor.all.filter(factor => against.has(factor) and not left.has(factor))
+    Change { band: band_for(left, rules), factors: changed }
+  })
+
+  tried[1..].filter(change => {
+    tried.count(
+      part => part.band == change.band and part.factors.all(one => change.factors.has(one))
+    ) == 1
+  })
+}
 
 pub fn hours_kept(logs: [WorkLog], rule: FixedHoursRule) -> Hours {
   by_day = hours_from(0, logs, rule.tolerance_minutes)

@@ -1,3 +1,5 @@
+import ./drawn { DrawnFreelancer, DrawnRules, LastDay }
+import ./model
 import ./samples { contract, date, demo_records, demo_rules, invoice }
 
 fn summary(given: Records) -> List<Text> {
@@ -61,4 +63,24 @@ test "answers that belong to no engagement are refused, and not dropped" {
   var given = demo_records()
   given.freelancers[1].answers[0].about = date("2026-02-28")
   expect summary(given) fails Refusal { freelancer: "F2", reason: :stray_answers(_) }
+}
+
+test "whole records under drawn rules match the model" (
+  people: [DrawnFreelancer; 2],
+  last_day: LastDay,
+  supplied: DrawnRules,
+) {
+  given = drawn.records_of(people, last_day)
+  calendar = drawn.day(0).through(given.as_of)
+  expected = given.freelancers.flat_map(one => model.assessments(one, calendar, supplied.rules()))
+  found = assess(given, supplied.rules())
+  expect found.map(with_changes_sorted) == expected.map(with_changes_sorted)
+  for one in found {
+    expect one.verdict.changes.map(change => (Int(change.band), change.factors.size)).is_sorted()
+  }
+}
+
+fn with_changes_sorted(take one: Assessment) -> Assessment {
+  one.verdict.changes.sort_by(change => change.factors.sum(factor => 1 << Int(factor)))
+  one
 }
