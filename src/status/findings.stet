@@ -31,6 +31,16 @@ pub data Practice {
 pub data Replies { yes: List<Text>, no: List<Text> }
 
 pub fn Practice.of(engagement: Engagement, rules: Rules) -> Practice {
+  // The first three factors come from all of this engagement's evidence, by the lawyer's
+  // thresholds.
+  claim result.engaged_days == engagement.engaged_days
+  claim result.shows(:continuity, rules) == (engagement.engaged_days >= rules.continuity.min_days)
+  claim result.shows(:fixed_hours, rules)
+    == hours.measure(engagement.work_logs, rules.fixed_hours).are_fixed(rules.fixed_hours)
+  claim result.shows(:financial_dependence, rules)
+    == income.measure(engagement.invoices, engagement.other_income, engagement.span)
+      ?.is_dependent(rules.financial_dependence)
+
   // A question is answered no only if somebody said no, and nobody said yes.
   claim sums_up(result.shows(:supervision, rules), engagement.answers, given => given.supervision)
   claim sums_up(

@@ -19,6 +19,10 @@ data WorkingDay { start: Int, end: Int }
 pub fn Hours.are_fixed(self, rule: FixedHoursRule) -> Bool? {
   // Having no logs doesn't show that the hours were free.
   claim if @logged_days == 0 { result is none }
+  claim (result is none) == (@logged_days < rule.min_logged_days)
+  claim if result is some(is_fixed) {
+    is_fixed == (100 * @regular_days / @logged_days >= rule.min_percent)
+  }
 
   if @logged_days < rule.min_logged_days { none } else { @are_regular(rule) }
 }

@@ -11,6 +11,9 @@ pub data Income { from_company: i128, from_others: i128 }
 pub fn Income.total(self) -> i128 { @from_company + @from_others }
 
 pub fn Income.is_dependent(self, rule: DependenceRule) -> Bool {
+  // The company's part is to the others' at least as `min_percent` is to the rest.
+  claim result == (@from_company * (100 - rule.min_percent) >= @from_others * rule.min_percent)
+
   @from_company * 100 >= @total() * rule.min_percent
 }
 
@@ -18,6 +21,37 @@ pub fn Income.is_dependent(self, rule: DependenceRule) -> Bool {
 // Returns none if nothing is declared about other clients on those days, or nothing was earned.
 pub fn measure(invoices: [Invoice], other_income: [Invoice], period: Span) -> Income? {
   claim if invoices.is_empty() or other_income.is_empty() { result is none }
+
+  // There's a share only if other income is declared for a day of the period that was invoiced.
+  claim if result is not none {
+    any other in other_income {
+      any invoice in invoices { share_a_day(invoice, other, period) }
+    }
+  }
+
+  // Such a declaration is enough, if the company paid anything for work inside the period.
+  claim every invoice in invoices {
+    every other in other_income {
+      if invoice.dong > 0
+          and period.contains(invoice.span())
+          and share_a_day(invoice, other, period) {
+        result is not none
+      }
+    }
+  }
+
+  // No dong counts twice, however the invoices overlap.
+  claim if result is some(earned) {
+    0 <= earned.from_company <= invoices.sum(invoice => invoice.dong)
+      and 0 <= earned.from_others <= other_income.sum(other => other.dong)
+      and earned.from_company + earned.from_others > 0
+  }
+
+  // None of the company's pay is left out, unless an invoice runs past the period.
+  claim if result is some(earned)
+      and every invoice in invoices { period.contains(invoice.span()) } {
+    earned.from_company == invoices.sum(invoice => invoice.dong)
+  }
 
   invoiced = invoices.filter_map(invoice => invoice.span().overlap(period))
   if invoiced.is_empty() { return none }
@@ -31,8 +65,16 @@ pub fn measure(invoices: [Invoice], other_income: [Invoice], period: Span) -> In
   if income.total() > 0 { income } else { none }
 }
 
+spec fn share_a_day(invoice: Invoice, other: Invoice, period: Span) -> Bool {
+  max(max(invoice.from.day_number(), other.from.day_number()), period.first)
+    <= min(min(invoice.to.day_number(), other.to.day_number()), period.last)
+}
+
 // An invoice is spread evenly over its days, and a part of one is rounded down to a whole dong.
 fn earned_on(days: [Span], invoice: Invoice) -> i128 {
+  claim 0 <= result <= invoice.dong
+  claim if any span in days { span.contains(invoice.span()) } { result == invoice.dong }
+
   billed = invoice.span()
   i128(invoice.dong) * spans.count_days(days, billed) / billed.size()
 }

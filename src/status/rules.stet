@@ -75,6 +75,15 @@ pub fn Weights.of(self, factor: Factor) -> Weight {
 
 // Here and below, `against` lists the factors that count toward employment.
 pub fn Weights.score(self, against: [Factor]) -> Int {
+  // Each factor that's listed adds its own weight, once.
+  claim result
+    == Int(against.has(:continuity)) * @continuity
+      + Int(against.has(:fixed_hours)) * @fixed_hours
+      + Int(against.has(:financial_dependence)) * @financial_dependence
+      + Int(against.has(:supervision)) * @supervision
+      + Int(against.has(:company_equipment)) * @company_equipment
+      + Int(against.has(:personal_service)) * @personal_service
+
   Factor.all.sum(factor => if against.has(factor) { Int(@of(factor)) } else { 0 })
 }
 

@@ -70,6 +70,7 @@ spec fn is_in_reach(spans: [Span], day: Int, gap: Int) -> Bool {
 pub spec fn days_covered(spans: [Span], from: Int, to: Int) -> Int {
   decreases to - from
   claim 0 <= result <= max(to - from, 0)
+  claim (result > 0) == any span in spans { from < to and span.first < to and from <= span.last }
 
   if to <= from {
     0
@@ -81,6 +82,9 @@ pub spec fn days_covered(spans: [Span], from: Int, to: Int) -> Int {
 // Counts the days of `period` that are in at least one of the spans.
 pub fn count_days(spans: [Span], period: Span) -> Int {
   claim result == days_covered(spans, period.first, period.last + 1)
+  claim (result > 0)
+    == any span in spans { span.first <= period.last and period.first <= span.last }
+  claim if any span in spans { span.contains(period) } { result == period.size() }
 
   sorted = spans.sorted_by(span => span.first)
   end = period.last + 1

@@ -69,11 +69,9 @@ pub proof fn silence_never_helps(engagement: Engagement, rules: Rules, truth: [F
   claim rules.band(truth).severity <= judge(engagement, rules).band.severity
 
   practice = Practice.of(engagement, rules)
-  more_factors_never_help(
-    rules,
-    truth,
-    Factor.all.filter(factor => practice.shows(factor, rules) != false),
-  )
+  against = Factor.all.filter(factor => practice.shows(factor, rules) != false)
+  prove every factor in truth { Factor.all[Int(factor)] == factor and against.has(factor) }
+  more_factors_never_help(rules, truth, against)
 }
 
 fn run(test: Test, against: [Factor]) -> TestResult {
