@@ -1,8 +1,10 @@
 // Finds the factors that would have to change for an engagement to reach a lower band.
 pub module
 
+part proofs/changes
+
 import ./factors { Factor }
-import ./rules { Band, Rules }
+import ./rules { Band, Rules, more_factors_never_help }
 
 // If all of these factors were shown to point to independence, the band would be `band`.
 pub data Change { band: Band, factors: List<Factor> }
@@ -22,11 +24,47 @@ pub fn find(rules: Rules, against: [Factor]) -> List<Change> {
     }
   }
 
+  // Whatever else would lower the band, some part of it is listed, and reaches the same band.
+  claim every removed: List<Factor> {
+    reached = rules.band(without(against, removed))
+    if reached.severity < rules.band(against).severity {
+      any change in result {
+        change.band == reached and is_part_of(change.factors, removed)
+      }
+    }
+  }
+
   today = rules.band(against)
-  subsets(against)
+  tried = subsets(against)
+  found = tried
     .map(factors => Change { band: rules.band(without(against, factors)), factors })
     .filter(change => change.band.severity < today.severity and needs_all(rules, against, change))
     .sorted_by(change => (change.band.severity, change.factors.size))
+
+  prove every subset in tried {
+    if is_minimal(rules, against, subset) {
+      any change in found {
+        change.factors == subset and change.band.severity == severity_after(rules, against, subset)
+      }
+    }
+  }
+
+  prove every removed: List<Factor> {
+    if severity_after(rules, against, removed) < today.severity {
+      any change in found {
+        change.band.severity == severity_after(rules, against, removed)
+          and is_part_of(change.factors, removed)
+      }
+    }
+  } by {
+    a_minimal_part_is_tried(rules, against, tried, removed)
+  }
+
+  found
+}
+
+spec fn is_part_of(part: [Factor], whole: [Factor]) -> Bool {
+  every factor in part { whole.has(factor) }
 }
 
 fn needs_all(rules: Rules, against: [Factor], change: Change) -> Bool {
@@ -45,10 +83,24 @@ fn without(all: [Factor], removed: [Factor]) -> List<Factor> {
 
 // There are at most 64, so it's cheap to try them all.
 fn subsets(against: [Factor]) -> List<List<Factor>> {
+  claim has_every_subset(result, against)
+
   var found: List<List<Factor>> = [[]]
-  for factor in Factor.all {
+  for at, factor in Factor.all {
+    invariant every wanted: List<Factor> {
+      found.has(Factor.all[..at].filter(one => against.has(one) and wanted.has(one)))
+    }
+
     if against.has(factor) { found.append(found.map(subset => subset + [factor])) }
   }
 
   found
+}
+
+spec fn has_every_subset(tried: [List<Factor>], all: [Factor]) -> Bool {
+  every wanted: List<Factor> {
+    if is_part_of(wanted, all) {
+      any subset in tried { is_part_of(subset, wanted) and is_part_of(wanted, subset) }
+    }
+  }
 }
