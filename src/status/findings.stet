@@ -94,9 +94,17 @@ pub fn Practice.shows(self, factor: Factor, rules: Rules) -> Bool? {
 }
 
 pub fn decide(factor: Factor, in_practice: Bool?, contracts: [Contract]) -> Finding {
+  claim result.factor == factor and result.in_practice == in_practice
+
   // Practice stands whatever the contracts say, and nothing else can show independence.
   claim if in_practice == true { result.points_to == :employment }
   claim (result.points_to == :independence) == (in_practice == false)
+
+  // Until practice says otherwise, one contract that admits a factor is enough.
+  claim if in_practice is none {
+    (result.points_to == :employment)
+      == any contract in contracts { contract.terms.say(factor) == true }
+  }
 
   // Each term that practice contradicts is reported, and no other.
   claim result.contradicted_contracts

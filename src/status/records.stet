@@ -59,6 +59,17 @@ pub fn Records.from_json(source: [u8]) -> Records fails json.Error {
 }
 
 pub fn Terms.say(self, factor: Factor) -> Bool? {
+  // The claims about contradictions rest on each term's speaking of its own factor.
+  claim result
+    == [
+      none,
+      @fixed_hours,
+      @financial_dependence,
+      @supervision,
+      @company_equipment,
+      @personal_service,
+    ][Int(factor)]
+
   match factor {
     :continuity => none
     :fixed_hours => @fixed_hours

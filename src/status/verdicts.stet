@@ -6,6 +6,7 @@ import ./changes { Change }
 import ./engagements { Engagement }
 import ./factors { Factor }
 import ./findings { Finding, Practice }
+import ./records { Contract }
 import ./rules { Band, Rules, Test, more_factors_never_help }
 
 pub data Verdict {
@@ -46,6 +47,17 @@ pub fn judge(engagement: Engagement, rules: Rules) -> Verdict {
     }
   }
 
+  // The lemmas below say what these two mean for a user.
+  claim every finding in result.findings {
+    finding == findings.decide(
+      finding.factor,
+      result.practice.shows(finding.factor, rules),
+      engagement.contracts,
+    )
+  }
+
+  claim result.contradictions == contradictions(engagement, result.findings)
+
   practice = Practice.of(engagement, rules)
   found = Factor.all.map(
     factor => findings.decide(factor, practice.shows(factor, rules), engagement.contracts)
@@ -60,6 +72,63 @@ pub fn judge(engagement: Engagement, rules: Rules) -> Verdict {
     contradictions: contradictions(engagement, found),
     findings: found,
     changes: changes.find(rules, against),
+  }
+}
+
+// This holds in whichever renewal the term stands.
+pub proof fn contradicted_terms_are_reported(
+  engagement: Engagement,
+  rules: Rules,
+  contract: Contract,
+  factor: Factor,
+  held: Bool,
+) {
+  require engagement.contracts.has(contract) and contract.terms.say(factor) == (not held)
+  require Practice.of(engagement, rules).shows(factor, rules) == held
+  claim any one in judge(engagement, rules).contradictions {
+    one is :term(term) and term.factor == factor and term.contracts.has(contract.id)
+  }
+
+  found = judge(engagement, rules).findings
+  prove found.map(finding => finding.factor)[Int(factor)] == factor
+  finding = found[Int(factor)]
+  prove finding == findings.decide(factor, held, engagement.contracts)
+  prove finding.in_practice == held and finding.contradicted_contracts.has(contract.id)
+}
+
+pub proof fn uncontracted_work_is_reported(engagement: Engagement, rules: Rules) {
+  require engagement.engaged_days > engagement.contracted_days
+  claim any one in judge(engagement, rules).contradictions { one is :no_contract(_) }
+}
+
+pub proof fn reported_contradictions_are_real(
+  engagement: Engagement,
+  rules: Rules,
+  reported: Contradiction,
+) {
+  require judge(engagement, rules).contradictions.has(reported)
+  claim if reported is :no_contract(work) {
+    work.days > 0 and work.days == engagement.engaged_days - engagement.contracted_days
+  }
+
+  claim if reported is :term(term) {
+    Practice.of(engagement, rules).shows(term.factor, rules) == term.in_practice
+      and not term.contracts.is_empty()
+      and every id in term.contracts {
+        any contract in engagement.contracts {
+          contract.id == id and contract.terms.say(term.factor) == (not term.in_practice)
+        }
+      }
+  }
+
+  verdict = judge(engagement, rules)
+  if reported is :term(term) {
+    prove any finding in verdict.findings { repeats(term, finding) }
+    if verdict.findings.first_where(finding => repeats(term, finding)) is some(source) {
+      shown = verdict.practice.shows(term.factor, rules)
+      prove source == findings.decide(term.factor, shown, engagement.contracts)
+      prove shown == term.in_practice
+    }
   }
 }
 
@@ -93,6 +162,24 @@ fn run(test: Test, against: [Factor]) -> TestResult {
 }
 
 fn contradictions(engagement: Engagement, found: [Finding]) -> List<Contradiction> {
+  claim if engagement.engaged_days > engagement.contracted_days {
+    any one in result { one is :no_contract(_) }
+  }
+
+  claim every finding in found {
+    if finding.in_practice is not none and not finding.contradicted_contracts.is_empty() {
+      any one in result { one is :term(term) and repeats(term, finding) }
+    }
+  }
+
+  claim every one in result {
+    match one {
+      :no_contract(work) =>
+        work.days > 0 and work.days == engagement.engaged_days - engagement.contracted_days
+      :term(term) => any finding in found { repeats(term, finding) }
+    }
+  }
+
   var all = List<Contradiction>()
   days = engagement.engaged_days - engagement.contracted_days
   if days > 0 { all.push(:no_contract(UncontractedWork { days })) }
@@ -105,4 +192,11 @@ fn contradictions(engagement: Engagement, found: [Finding]) -> List<Contradictio
   }
 
   all
+}
+
+spec fn repeats(term: ContradictedTerm, finding: Finding) -> Bool {
+  term.factor == finding.factor
+    and finding.in_practice == term.in_practice
+    and term.contracts == finding.contradicted_contracts
+    and not term.contracts.is_empty()
 }
