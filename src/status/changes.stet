@@ -4,7 +4,7 @@ pub module
 part proofs/changes
 
 import ./factors { Factor }
-import ./rules { Band, Rules, more_factors_never_help }
+import ./rules { Band, Rules, more_factors_never_help, no_factors_means_contractor }
 
 // If all of these factors were shown to point to independence, the band would be `band`.
 pub data Change { band: Band, factors: List<Factor> }
@@ -34,6 +34,9 @@ pub fn find(rules: Rules, against: [Factor]) -> List<Change> {
     }
   }
 
+  // So there's always a way to the lowest band.
+  claim rules.band(against) == :contractor or any change in result { change.band == :contractor }
+
   today = rules.band(against)
   tried = subsets(against)
   found = tried
@@ -60,7 +63,25 @@ pub fn find(rules: Rules, against: [Factor]) -> List<Change> {
     a_minimal_part_is_tried(rules, against, tried, removed)
   }
 
+  prove severity_after(rules, against, against) == 0 by {
+    no_factors_means_contractor(rules)
+    more_factors_never_help(rules, without(against, against), [])
+  }
+
   found
+}
+
+// `left` may list the factors that remain in any order.
+pub proof fn keeps_its_promise(rules: Rules, against: [Factor], change: Change, left: [Factor]) {
+  require find(rules, against).has(change)
+  require every factor: Factor {
+    left.has(factor) == (against.has(factor) and not change.factors.has(factor))
+  }
+
+  claim rules.band(left) == change.band
+
+  more_factors_never_help(rules, without(against, change.factors), left)
+  more_factors_never_help(rules, left, without(against, change.factors))
 }
 
 spec fn is_part_of(part: [Factor], whole: [Factor]) -> Bool {

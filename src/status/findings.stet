@@ -113,6 +113,11 @@ pub fn decide(factor: Factor, in_practice: Bool?, contracts: [Contract]) -> Find
         in_practice is some(fact) and contract.terms.say(factor) is some(term) and term != fact
       })
       .map(contract => contract.id)
+  claim every contract in contracts {
+    if in_practice is some(fact) and contract.terms.say(factor) == (not fact) {
+      result.contradicted_contracts.has(contract.id)
+    }
+  }
 
   held = in_practice else {
     is_admitted = contracts.any(contract => contract.terms.say(factor) == true)

@@ -35,8 +35,11 @@ pub fn judge(engagement: Engagement, rules: Rules) -> Verdict {
   claim result.practice == Practice.of(engagement, rules)
 
   // A factor is left out of the tests only if practice shows that it didn't hold.
-  claim result.band
-    == rules.band(Factor.all.filter(factor => result.practice.shows(factor, rules) != false))
+  claim result.band == rules.band(not_ruled_out(result.practice, rules))
+
+  // The tests' results and the changes start from those same factors.
+  claim result.tests == rules.tests.map(test => run(test, not_ruled_out(result.practice, rules)))
+  claim result.changes == changes.find(rules, not_ruled_out(result.practice, rules))
 
   // No contract term overrides practice, or stands in for it as evidence of independence.
   claim result.findings.map(finding => finding.factor) == Factor.all
@@ -46,6 +49,12 @@ pub fn judge(engagement: Engagement, rules: Rules) -> Verdict {
       none => finding.points_to != :independence
     }
   }
+
+  // The second band leaves out just the unknown factors, and is never the more serious of the two.
+  claim result.band_without_unknowns == rules.band(
+    Factor.all.filter(factor => result.findings.get(Int(factor))?.points_to == :employment)
+  )
+  claim result.band_without_unknowns.severity <= result.band.severity
 
   // The lemmas below say what these two mean for a user.
   claim every finding in result.findings {
@@ -64,6 +73,8 @@ pub fn judge(engagement: Engagement, rules: Rules) -> Verdict {
   )
   against = Factor.all.filter(factor => found[Int(factor)].points_to != :independence)
   established = Factor.all.filter(factor => found[Int(factor)].points_to == :employment)
+  prove against == not_ruled_out(practice, rules)
+  proof more_factors_never_help(rules, established, against)
   Verdict {
     band: rules.band(against),
     band_without_unknowns: rules.band(established),
@@ -73,6 +84,15 @@ pub fn judge(engagement: Engagement, rules: Rules) -> Verdict {
     findings: found,
     changes: changes.find(rules, against),
   }
+}
+
+pub spec fn not_ruled_out(practice: Practice, rules: Rules) -> [Factor] {
+  claim result.size <= Factor.all.size
+  claim every factor: Factor {
+    result.has(factor) == (practice.shows(factor, rules) != false)
+  }
+
+  Factor.all.filter(factor => practice.shows(factor, rules) != false)
 }
 
 // This holds in whichever renewal the term stands.
@@ -94,6 +114,10 @@ pub proof fn contradicted_terms_are_reported(
   finding = found[Int(factor)]
   prove finding == findings.decide(factor, held, engagement.contracts)
   prove finding.in_practice == held and finding.contradicted_contracts.has(contract.id)
+  prove not finding.contradicted_contracts.is_empty()
+  prove any one in judge(engagement, rules).contradictions {
+    one is :term(term) and repeats(term, finding)
+  }
 }
 
 pub proof fn uncontracted_work_is_reported(engagement: Engagement, rules: Rules) {
@@ -137,13 +161,50 @@ pub proof fn silence_never_helps(engagement: Engagement, rules: Rules, truth: [F
   require every factor in truth { Practice.of(engagement, rules).shows(factor, rules) != false }
   claim rules.band(truth).severity <= judge(engagement, rules).band.severity
 
-  practice = Practice.of(engagement, rules)
-  against = Factor.all.filter(factor => practice.shows(factor, rules) != false)
-  prove every factor in truth { Factor.all[Int(factor)] == factor and against.has(factor) }
-  more_factors_never_help(rules, truth, against)
+  more_factors_never_help(rules, truth, not_ruled_out(Practice.of(engagement, rules), rules))
+}
+
+// `changed` is any engagement whose practice rules out what today's does, and the change's factors.
+pub proof fn a_change_gives_its_band(
+  today: Engagement,
+  changed: Engagement,
+  rules: Rules,
+  change: Change,
+) {
+  spec against = not_ruled_out(Practice.of(today, rules), rules)
+  spec left = not_ruled_out(Practice.of(changed, rules), rules)
+
+  require every factor: Factor {
+    left.has(factor) == (against.has(factor) and not change.factors.has(factor))
+  }
+
+  claim if judge(today, rules) returns before and before.changes.has(change) {
+    judge(changed, rules).band == change.band
+  }
+
+  if judge(today, rules) returns before and before.changes.has(change) {
+    prove before.changes == changes.find(rules, against)
+    prove changes.find(rules, against) returns _
+    changes.keeps_its_promise(rules, against, change, left)
+  }
+}
+
+pub proof fn a_way_to_contractor_is_offered(engagement: Engagement, rules: Rules) {
+  require judge(engagement, rules).band != :contractor
+  claim any change in judge(engagement, rules).changes { change.band == :contractor }
 }
 
 fn run(test: Test, against: [Factor]) -> TestResult {
+  claim result.band == test.band(against)
+  claim 0 <= result.score <= result.out_of
+
+  // The score that's shown explains the band.
+  claim match test {
+    :all(list) =>
+      result.name == list.name and (result.score == result.out_of) == (result.band != :contractor)
+    :weighted(card) => result.name == card.name and result.score == card.weights.score(against)
+  }
+
   band = test.band(against)
   match test {
     :all(list) => TestResult {
