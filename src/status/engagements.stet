@@ -26,6 +26,38 @@ pub fn find(freelancer: Freelancer, as_of: Date, gap: Size) -> List<Engagement> 
       == spans.days_covered(freelancer.engaged_spans(as_of), found.span.first, found.span.last + 1)
   }
 
+  // Each day that was contracted, invoiced or logged is in an engagement, and counts there once.
+  claim every day: Int {
+    if freelancer.is_engaged_on(day, as_of) {
+      any found in result { found.span.has(day) }
+    }
+  }
+
+  claim every found in result {
+    days = range_list(found.span.first, found.span.last + 1)
+    found.engaged_days == days.count(day => freelancer.is_engaged_on(day, as_of))
+      and found.contracted_days == days.count(day => freelancer.is_contracted_on(day, as_of))
+  }
+
+  // Any two engagements have a break of at least the gap, so no day is in both.
+  claim every j in 0..result.size {
+    every i in 0..j { result[j].span.first - result[i].span.last > gap }
+  }
+
+  // An engagement begins and ends on an engaged day, and has no such break inside it.
+  claim every found in result {
+    freelancer.is_engaged_on(found.span.first, as_of)
+      and freelancer.is_engaged_on(found.span.last, as_of)
+  }
+
+  claim every found in result {
+    every day in found.span.first..found.span.last {
+      gap == 0 or not is_break(freelancer, as_of, day, gap)
+    }
+  } by {
+    no_break_inside(freelancer, as_of, freelancer.engaged_spans(as_of), found.span, gap)
+  }
+
   // However the records overlap, an engagement never has more days than the calendar gives it.
   claim every found in result { found.engaged_days <= found.span.last - found.span.first + 1 }
 
@@ -41,4 +73,31 @@ pub fn find(freelancer: Freelancer, as_of: Date, gap: Size) -> List<Engagement> 
     work_logs: freelancer.work_logs.filter(log => span.has(log.date.day_number())),
     answers: freelancer.answers.filter(answers => span.has(answers.about.day_number())),
   })
+}
+
+// The freelancer wasn't engaged on any of the `size` days that end with `last`.
+spec fn is_break(freelancer: Freelancer, as_of: Date, last: Int, size: Int) -> Bool {
+  every day in last - size + 1..=last { not freelancer.is_engaged_on(day, as_of) }
+}
+
+proof fn no_break_inside(
+  freelancer: Freelancer,
+  as_of: Date,
+  engaged: [Span],
+  run: Span,
+  gap: Size,
+) {
+  require every day: Int {
+    spans.covers(engaged, day) == freelancer.is_engaged_on(day, as_of)
+  }
+
+  require spans.is_unbroken(run, engaged, gap)
+  claim every day in run.first..run.last {
+    gap == 0 or not is_break(freelancer, as_of, day, gap)
+  } by {
+    if engaged.first_where(span => span.first <= day and day - span.last < gap) is some(near) {
+      prove spans.covers(engaged, min(day, near.last))
+      prove freelancer.is_engaged_on(min(day, near.last), as_of)
+    }
+  }
 }

@@ -83,15 +83,36 @@ pub fn Terms.say(self, factor: Factor) -> Bool? {
 // Returns the days for which the contract has run, or none if it has yet to start.
 pub fn Contract.span(self, as_of: Date) -> Span? { elapsed(@from, @to else as_of, as_of) }
 
-pub fn Invoice.span(self) -> Span { Span { first: @from.day_number(), last: @to.day_number() } }
+pub fn Invoice.span(self) -> Span {
+  claim result.first == @from.day_number() and result.last == @to.day_number()
+
+  Span { first: @from.day_number(), last: @to.day_number() }
+}
+
+pub spec fn Freelancer.is_contracted_on(self, day: Int, as_of: Date) -> Bool {
+  day <= as_of.day_number() and any contract in @contracts {
+    contract.from.day_number() <= day and if contract.to is some(to) { day <= to.day_number() }
+  }
+}
+
+pub spec fn Freelancer.is_engaged_on(self, day: Int, as_of: Date) -> Bool {
+  opaque
+  is_invoiced = any one in @invoices { one.from.day_number() <= day <= one.to.day_number() }
+  is_logged = any log in @work_logs { log.date.day_number() == day }
+  @is_contracted_on(day, as_of) or (day <= as_of.day_number() and (is_invoiced or is_logged))
+}
 
 pub fn Freelancer.contracted_spans(self, as_of: Date) -> List<Span> {
+  claim every day: Int { spans.covers(result, day) == @is_contracted_on(day, as_of) }
+
   @contracts.filter_map(contract => contract.span(as_of))
 }
 
 // Practice outranks a contract's dates too, so a day that was invoiced or logged counts as engaged
 // even if no contract covers it.
 pub fn Freelancer.engaged_spans(self, as_of: Date) -> List<Span> {
+  claim every day: Int { spans.covers(result, day) == @is_engaged_on(day, as_of) }
+
   invoiced = @invoices.filter_map(invoice => elapsed(invoice.from, invoice.to, as_of))
   logged = @work_logs.filter_map(log => elapsed(log.date, log.date, as_of))
   @contracted_spans(as_of) + invoiced + logged

@@ -54,16 +54,15 @@ pub fn join(spans: [Span], gap: Size) -> List<Span> {
 }
 
 // The run begins and ends on a covered day, and none of its days is the last of `gap` free ones.
+// With a gap of 0, some span has to run on from each of its days into the next.
 pub spec fn is_unbroken(run: Span, spans: [Span], gap: Int) -> Bool {
   covers(spans, run.first)
     and covers(spans, run.last)
-    and every day in run.first..=run.last { is_in_reach(spans, day, gap) }
+    and every day in run.first..run.last { is_in_reach(spans, day, gap) }
 }
 
 spec fn is_in_reach(spans: [Span], day: Int, gap: Int) -> Bool {
-  any span in spans {
-    span.first <= day and (day <= span.last or day - span.last < gap)
-  }
+  any span in spans { span.first <= day and day - span.last < gap }
 }
 
 // Goes through the calendar from `from` up to but not including `to`, and counts the covered days.
