@@ -1,6 +1,8 @@
 // Sorts one freelancer's records into engagements.
 pub module
 
+part proofs/engagements
+
 import time { Date }
 import ./records { Answers, Contract, Freelancer, Invoice, WorkLog }
 import ./spans { Span }
@@ -61,6 +63,9 @@ pub fn find(freelancer: Freelancer, as_of: Date, gap: Size) -> List<Engagement> 
   // However the records overlap, an engagement never has more days than the calendar gives it.
   claim every found in result { found.engaged_days <= found.span.last - found.span.first + 1 }
 
+  // Each engagement has all of its own records, and no others.
+  claim every found in result { found.has_own_records(freelancer) }
+
   engaged = freelancer.engaged_spans(as_of)
   contracted = freelancer.contracted_spans(as_of)
   spans.join(engaged, gap).map(span => Engagement {
@@ -69,35 +74,66 @@ pub fn find(freelancer: Freelancer, as_of: Date, gap: Size) -> List<Engagement> 
     contracted_days: spans.count_days(contracted, span),
     contracts: freelancer.contracts.filter(contract => span.has(contract.from.day_number())),
     invoices: freelancer.invoices.filter(invoice => span.has(invoice.from.day_number())),
-    other_income: freelancer.other_income.filter(other => span.overlap(other.span()) is not none),
+    other_income: other_income_during(span, freelancer),
     work_logs: freelancer.work_logs.filter(log => span.has(log.date.day_number())),
     answers: freelancer.answers.filter(answers => span.has(answers.about.day_number())),
   })
 }
 
+pub spec fn Engagement.includes(self, date: Date) -> Bool {
+  @span.first <= date.day_number() <= @span.last
+}
+
+pub spec fn Engagement.has_own_records(self, freelancer: Freelancer) -> Bool {
+  @contracts == freelancer.contracts.filter(contract => @includes(contract.from))
+    and @invoices == freelancer.invoices.filter(invoice => @includes(invoice.from))
+    and @work_logs == freelancer.work_logs.filter(log => @includes(log.date))
+    and @answers == freelancer.answers.filter(given => @includes(given.about))
+    and @other_income == other_income_during(@span, freelancer)
+}
+
+fn other_income_during(span: Span, freelancer: Freelancer) -> List<Invoice> {
+  claim result == freelancer.other_income.filter(
+    other => other.from.day_number() <= span.last and span.first <= other.to.day_number()
+  )
+
+  freelancer.other_income.filter(other => span.overlap(other.span()) is not none)
+}
+
+// `status.assess` refuses any invoice, log or answer that's in none.
+pub proof fn each_record_is_in_one_engagement(freelancer: Freelancer, as_of: Date, gap: Size) {
+  spec found = find(freelancer, as_of, gap)
+  claim every contract in freelancer.contracts {
+    found.count(one => one.contracts.has(contract)) == Int(contract.from <= as_of)
+  } by {
+    count_same(found, one => one.contracts.has(contract), one => one.includes(contract.from))
+    a_start_is_in_one(freelancer, as_of, found, contract.from)
+  }
+
+  claim every invoice in freelancer.invoices {
+    found.count(one => one.invoices.has(invoice)) == Int(invoice.from <= as_of)
+  } by {
+    count_same(found, one => one.invoices.has(invoice), one => one.includes(invoice.from))
+    a_start_is_in_one(freelancer, as_of, found, invoice.from)
+  }
+
+  claim every log in freelancer.work_logs {
+    found.count(one => one.work_logs.has(log)) == Int(log.date <= as_of)
+  } by {
+    count_same(found, one => one.work_logs.has(log), one => one.includes(log.date))
+    a_start_is_in_one(freelancer, as_of, found, log.date)
+  }
+
+  claim every given in freelancer.answers {
+    found.count(one => one.answers.has(given))
+      == Int(any one in found { one.includes(given.about) })
+  } by {
+    count_same(found, one => one.answers.has(given), one => one.includes(given.about))
+    a_date_is_in_at_most_one(found, given.about)
+  }
+}
+
 // The freelancer wasn't engaged on any of the `size` days that end with `last`.
 spec fn is_break(freelancer: Freelancer, as_of: Date, last: Int, size: Int) -> Bool {
   every day in last - size + 1..=last { not freelancer.is_engaged_on(day, as_of) }
-}
-
-proof fn no_break_inside(
-  freelancer: Freelancer,
-  as_of: Date,
-  engaged: [Span],
-  run: Span,
-  gap: Size,
-) {
-  require every day: Int {
-    spans.covers(engaged, day) == freelancer.is_engaged_on(day, as_of)
-  }
-
-  require spans.is_unbroken(run, engaged, gap)
-  claim every day in run.first..run.last {
-    gap == 0 or not is_break(freelancer, as_of, day, gap)
-  } by {
-    if engaged.first_where(span => span.first <= day and day - span.last < gap) is some(near) {
-      prove spans.covers(engaged, min(day, near.last))
-      prove freelancer.is_engaged_on(min(day, near.last), as_of)
-    }
-  }
 }

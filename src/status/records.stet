@@ -85,7 +85,9 @@ pub fn Contract.span(self, as_of: Date) -> Span? { elapsed(@from, @to else as_of
 
 pub fn Invoice.span(self) -> Span {
   claim result.first == @from.day_number() and result.last == @to.day_number()
+  claim never panics
 
+  proof time.epoch_day_is_monotonic(@to, @from)
   Span { first: @from.day_number(), last: @to.day_number() }
 }
 

@@ -14,6 +14,10 @@ pub fn Span.contains(self, other: Span) -> Bool { @first <= other.first and othe
 
 // Returns the days that both spans have, or none if they share no day.
 pub fn Span.overlap(self, other: Span) -> Span? {
+  claim every day: Int {
+    (result is some(both) and both.has(day)) == (@has(day) and other.has(day))
+  }
+
   first = max(@first, other.first)
   last = min(@last, other.last)
   if first <= last { Span { first, last } } else { none }
