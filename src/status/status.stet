@@ -35,8 +35,51 @@ pub Refusal is Shown {
 
 // Returns one assessment for each engagement, in the order of the freelancers and then by date.
 pub fn assess(records: Records, rules: Rules) -> List<Assessment> fails Refusal {
+  // Every engagement is assessed once, and nothing else is.
+  claim if succeeds {
+    result == records.freelancers.flat_map(
+      one => assess_engagements(
+        one,
+        engagements.find(one, records.as_of, rules.renewal_gap_days),
+        rules,
+      )
+    )
+  }
+
+  // The records are refused just when someone is listed twice, or some evidence would go unseen.
+  claim succeeds
+    == (are_distinct(records.freelancers) and every one in records.freelancers {
+      has_no_stray_evidence(
+        one,
+        engagements.find(one, records.as_of, rules.renewal_gap_days),
+        records.as_of,
+      )
+    })
+
   var assessments = List<Assessment>(), seen = Set<Text>()
-  for freelancer in records.freelancers {
+  for at, freelancer in records.freelancers {
+    spec done = records.freelancers[..at]
+
+    invariant assessments == done.flat_map(
+      one => assess_engagements(
+        one,
+        engagements.find(one, records.as_of, rules.renewal_gap_days),
+        rules,
+      )
+    )
+    invariant are_distinct(done)
+    invariant every key: Text {
+      seen.has(key) == any one in done { unicode.name_key(one.id) == key }
+    }
+
+    invariant every one in done {
+      has_no_stray_evidence(
+        one,
+        engagements.find(one, records.as_of, rules.renewal_gap_days),
+        records.as_of,
+      )
+    }
+
     // Two entries for one person would hide the renewals between them.
     if not seen.add(unicode.name_key(freelancer.id)) {
       fail Refusal { freelancer: freelancer.id, reason: :listed_twice }
@@ -47,23 +90,57 @@ pub fn assess(records: Records, rules: Rules) -> List<Assessment> fails Refusal 
       fail Refusal { freelancer: freelancer.id, reason }
     }
 
-    for engagement in found {
-      assessments.push(Assessment {
-        freelancer: freelancer.id,
-        name: freelancer.name,
-        from: Date.from_day_number(engagement.span.first),
-        to: Date.from_day_number(engagement.span.last),
-        contracts: engagement.contracts.map(contract => contract.id),
-        verdict: verdicts.judge(engagement, rules),
-      })
-    }
+    assessments.append(assess_engagements(freelancer, found, rules))
   }
 
   assessments
 }
 
+spec fn are_distinct(freelancers: [Freelancer]) -> Bool {
+  every j in 0..freelancers.size {
+    every i in 0..j {
+      unicode.name_key(freelancers[i].id) != unicode.name_key(freelancers[j].id)
+    }
+  }
+}
+
+spec fn has_no_stray_evidence(freelancer: Freelancer, found: [Engagement], as_of: Date) -> Bool {
+  freelancer.work_logs.all(log => log.date <= as_of)
+    and freelancer.invoices.all(invoice => invoice.from <= as_of)
+    and every given in freelancer.answers {
+      any one in found { one.includes(given.about) }
+    }
+}
+
+fn assess_engagements(
+  freelancer: Freelancer,
+  found: [Engagement],
+  rules: Rules,
+) -> List<Assessment> {
+  claim result.size == found.size
+  claim every at, one in result {
+    one.freelancer == freelancer.id
+      and one.name == freelancer.name
+      and one.from == Date.from_day_number(found[at].span.first)
+      and one.to == Date.from_day_number(found[at].span.last)
+      and one.contracts == found[at].contracts.map(contract => contract.id)
+      and one.verdict == verdicts.judge(found[at], rules)
+  }
+
+  found.map(engagement => Assessment {
+    freelancer: freelancer.id,
+    name: freelancer.name,
+    from: Date.from_day_number(engagement.span.first),
+    to: Date.from_day_number(engagement.span.last),
+    contracts: engagement.contracts.map(contract => contract.id),
+    verdict: verdicts.judge(engagement, rules),
+  })
+}
+
 // Evidence that's in no engagement would go unseen, so a slip in one date could change a band.
 fn misdated_evidence(freelancer: Freelancer, found: [Engagement], as_of: Date) -> Reason? {
+  claim (result is none) == has_no_stray_evidence(freelancer, found, as_of)
+
   for log in freelancer.work_logs {
     if log.date > as_of { return :future_work(log.date) }
   }
