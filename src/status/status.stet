@@ -1,11 +1,15 @@
 // The library's entry point, which assesses every engagement in a company's records.
 pub module
 
+part proofs/status
+
 import json { Json }
 import time { Date }
 import unicode
 import ./engagements { Engagement }
-import ./records { Freelancer, Records }
+import ./factors { Factor }
+import ./findings { Practice }
+import ./records { Answers, Freelancer, Records }
 import ./rules { Rules }
 import ./verdicts { Verdict }
 
@@ -56,6 +60,18 @@ pub fn assess(records: Records, rules: Rules) -> List<Assessment> fails Refusal 
       )
     })
 
+  // No answer is lost. Each falls within the dates of one of that freelancer's assessments.
+  claim if succeeds {
+    every one in records.freelancers { covers_answers(result, one) }
+  }
+
+  // A question shows independence only if someone said no within those dates, and nobody said yes.
+  claim if succeeds {
+    every assessed in result {
+      any one in records.freelancers { assessed.heeds_answers(one) }
+    }
+  }
+
   var assessments = List<Assessment>(), seen = Set<Text>()
   for at, freelancer in records.freelancers {
     spec done = records.freelancers[..at]
@@ -67,6 +83,11 @@ pub fn assess(records: Records, rules: Rules) -> List<Assessment> fails Refusal 
         rules,
       )
     )
+    invariant every one in done { covers_answers(assessments, one) }
+    invariant every assessed in assessments {
+      any one in records.freelancers { assessed.heeds_answers(one) }
+    }
+
     invariant are_distinct(done)
     invariant every key: Text {
       seen.has(key) == any one in done { unicode.name_key(one.id) == key }
@@ -90,7 +111,10 @@ pub fn assess(records: Records, rules: Rules) -> List<Assessment> fails Refusal 
       fail Refusal { freelancer: freelancer.id, reason }
     }
 
-    assessments.append(assess_engagements(freelancer, found, rules))
+    own = assess_engagements(freelancer, found, rules)
+    prove covers_answers(own, freelancer)
+    prove every assessed in own { assessed.heeds_answers(freelancer) }
+    assessments.append(own)
   }
 
   assessments
@@ -112,6 +136,44 @@ spec fn has_no_stray_evidence(freelancer: Freelancer, found: [Engagement], as_of
     }
 }
 
+spec fn Assessment.includes(self, date: Date) -> Bool {
+  @from.day_number() <= date.day_number() <= @to.day_number()
+}
+
+spec fn covers_answers(assessments: [Assessment], freelancer: Freelancer) -> Bool {
+  every given in freelancer.answers {
+    any one in assessments {
+      one.freelancer == freelancer.id and one.includes(given.about)
+    }
+  }
+}
+
+spec fn Assessment.heeds_answers(self, freelancer: Freelancer) -> Bool {
+  opaque
+  answers = freelancer.answers.filter(given => @includes(given.about))
+  @freelancer == freelancer.id and follows_answers(@verdict, answers)
+}
+
+spec fn follows_answers(verdict: Verdict, answers: [Answers]) -> Bool {
+  opaque
+  shows_independence(verdict, :supervision) == is_denied(answers, given => given.supervision)
+    and shows_independence(verdict, :company_equipment)
+      == is_denied(answers, given => given.company_equipment)
+    and shows_independence(verdict, :personal_service)
+      == is_denied(answers, given => given.personal_service)
+}
+
+spec fn shows_independence(verdict: Verdict, factor: Factor) -> Bool {
+  any finding in verdict.findings {
+    finding.factor == factor and finding.points_to == :independence
+  }
+}
+
+spec fn is_denied(answers: [Answers], question: fn(Answers) -> Bool?) -> Bool {
+  answers.any(given => question(given) == false)
+    and not answers.any(given => question(given) == true)
+}
+
 fn assess_engagements(
   freelancer: Freelancer,
   found: [Engagement],
@@ -125,6 +187,19 @@ fn assess_engagements(
       and one.to == Date.from_day_number(found[at].span.last)
       and one.contracts == found[at].contracts.map(contract => contract.id)
       and one.verdict == verdicts.judge(found[at], rules)
+  }
+
+  claim every at, one in result {
+    one.from.day_number() == found[at].span.first and one.to.day_number() == found[at].span.last
+  } by {
+    time.date_round_trip_from_day(found[at].span.first)
+    time.date_round_trip_from_day(found[at].span.last)
+  }
+
+  claim every at, one in result {
+    if found[at].has_own_records(freelancer) { one.heeds_answers(freelancer) }
+  } by {
+    own_answers_are_heeded(one, freelancer, found[at], rules)
   }
 
   found.map(engagement => Assessment {
