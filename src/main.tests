@@ -44,6 +44,20 @@ test "bad input is named, and no report is printed" with scenarios {
   })
 }
 
+test "misdated evidence is refused, with its date" with scenarios {
+  with_demo(() => {
+    write_file("records", records_json.replace("2026-10-05", "2027-10-05"))
+    expect run_command("rules records") == refused(
+      "records: freelancer F2 has work logged or invoiced from 2027-10-05, which is after as_of"
+    )
+
+    write_file("records", records_json.replace(`"about": "2026-02-27"`, `"about": "2026-02-28"`))
+    expect run_command("rules records") == refused(
+      "records: freelancer F2 has answers about 2026-02-28, which is in none of their engagements"
+    )
+  })
+}
+
 test "a name can't add a line to the report" with scenarios {
   name = each("Nguyễn Văn An", "Project lead", "AN-1")
   with_demo(() => {

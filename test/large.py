@@ -59,3 +59,11 @@ for assessment in assessments:
 
 missing = run("rules.json", "absent.json")
 assert (missing.returncode, missing.stdout) == (1, "")
+
+# A report that's cut short mustn't pass for a whole one.
+with open("rules.json") as unwritable:
+    lost = subprocess.run(
+        [os.environ["PROGRAM"], "rules.json", "records.json"],
+        stdout=unwritable, stderr=subprocess.PIPE, text=True,
+    )
+assert lost.returncode == 3 and "the output is incomplete" in lost.stderr, lost

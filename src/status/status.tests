@@ -65,6 +65,12 @@ test "answers that belong to no engagement are refused, and not dropped" {
   expect summary(given) fails Refusal { freelancer: "F2", reason: :stray_answers(_) }
 }
 
+test "a yes about a free day between two renewals counts for their engagement" {
+  var given = demo_records()
+  given.freelancers[0].answers[1].about = date("2026-03-05")
+  expect assess(given, demo_rules()) == assess(demo_records(), demo_rules())
+}
+
 test "whole records under drawn rules match the model" (
   people: [DrawnFreelancer; 2],
   last_day: LastDay,
