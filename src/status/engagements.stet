@@ -129,7 +129,6 @@ pub proof fn each_record_is_in_one_engagement(freelancer: Freelancer, as_of: Dat
       == Int(any one in found { one.includes(given.about) })
   } by {
     count_same(found, one => one.answers.has(given), one => one.includes(given.about))
-    a_date_is_in_at_most_one(found, given.about)
   }
 }
 

@@ -87,7 +87,6 @@ pub fn Invoice.span(self) -> Span {
   claim result.first == @from.day_number() and result.last == @to.day_number()
   claim never panics
 
-  proof time.epoch_day_is_monotonic(@to, @from)
   Span { first: @from.day_number(), last: @to.day_number() }
 }
 

@@ -183,8 +183,6 @@ pub proof fn a_change_gives_its_band(
   }
 
   if judge(today, rules) returns before and before.changes.has(change) {
-    prove before.changes == changes.find(rules, against)
-    prove changes.find(rules, against) returns _
     changes.keeps_its_promise(rules, against, change, left)
   }
 }

@@ -60,8 +60,6 @@ proof fn order_is_ignored(rules: Rules, against: [Factor], a: [Factor], b: [Fact
   claim is_minimal(rules, against, b)
     and severity_after(rules, against, a) == severity_after(rules, against, b)
 
-  removing_more_never_hurts(rules, against, a, b)
-  removing_more_never_hurts(rules, against, b, a)
   prove every kept in b {
     severity_after(rules, against, without(b, [kept])) > severity_after(rules, against, b)
   } by {
@@ -86,7 +84,6 @@ proof fn a_minimal_part_is_tried(
   needed = minimal_part(rules, against, removed)
   removing_more_never_hurts(rules, against, needed, removed)
   only_factors_that_count_are_needed(rules, against, needed)
-  prove is_part_of(needed, against)
   prove any subset in tried { is_part_of(subset, needed) and is_part_of(needed, subset) }
   if tried.first_where(subset => is_part_of(subset, needed) and is_part_of(needed, subset))
       is some(same) {

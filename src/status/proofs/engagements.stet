@@ -18,17 +18,8 @@ proof fn no_break_inside(
   } by {
     if engaged.first_where(span => span.first <= day and day - span.last < gap) is some(near) {
       prove spans.covers(engaged, min(day, near.last))
-      prove freelancer.is_engaged_on(min(day, near.last), as_of)
     }
   }
-}
-
-proof fn a_date_is_in_at_most_one(found: [Engagement], date: Date) {
-  require every j in 0..found.size {
-    every i in 0..j { found[i].span.last < found[j].span.first }
-  }
-
-  claim found.count(one => one.includes(date)) == Int(any one in found { one.includes(date) })
 }
 
 // A record that begins on `date` makes that an engaged day, unless it's after `as_of`.
@@ -47,7 +38,4 @@ proof fn a_start_is_in_one(freelancer: Freelancer, as_of: Date, found: [Engageme
   require date.day_number() > as_of.day_number()
     or freelancer.is_engaged_on(date.day_number(), as_of)
   claim found.count(one => one.includes(date)) == Int(date <= as_of)
-
-  a_date_is_in_at_most_one(found, date)
-  time.epoch_day_is_monotonic(as_of, date)
 }
