@@ -32,6 +32,11 @@ fn Hours.are_regular(self, rule: FixedHoursRule) -> Bool {
 }
 
 pub fn measure(logs: [WorkLog], rule: FixedHoursRule) -> Hours {
+  // Too few logs with times can't show that the hours were free.
+  claim if logs.count(log => log.start is not none) < rule.min_logged_days {
+    result.are_fixed(rule) is none
+  }
+
   by_day = measure_from(midnight, logs, rule.tolerance_minutes)
   if by_day.are_fixed(rule) == true { return by_day }
 
@@ -48,6 +53,8 @@ fn measure_from(day_start: Int, logs: [WorkLog], tolerance: Size) -> Hours {
 
 // The shifts that begin on one day count once, from the first start to the last end.
 fn working_days(day_start: Int, logs: [WorkLog]) -> List<WorkingDay> {
+  claim result.size <= logs.count(log => log.start is not none)
+
   var days = Map<Int, WorkingDay>()
   for log in logs {
     (some(clock_in), some(clock_out)) = (log.start, log.end) else continue
