@@ -74,20 +74,44 @@ assessments, whose fields are in [status.stet](src/status/status.stet) and
 [verdicts.stet](src/status/verdicts.stet). Totals of dong are in quotes there.
 
 ## What's proved
-- Periods less than the gap apart are one engagement, and no engagement spans a break as long as
-  the gap. Each covered day of an engagement counts exactly once. Turning the records' dates into
-  periods, and giving each engagement its own records, are only tested.
-- Where practice shows whether a factor held, that decides it, whatever any contract says. Nothing
-  else can make a factor point to independence.
-- A question shows independence only if somebody answered no and nobody answered yes.
-- Whatever the truth about the unknown factors, it wouldn't give a more serious band than the one
-  that was given.
-- The band is the most serious that any test gives. An `all` test needs every condition, and a
-  weighted test gives the band whose mark its score reaches. Adding up the score is only tested.
-- Each change that's found for a set of factors reaches its lower band, and wouldn't if any one
-  factor were left out of it. That the search starts from the engagement's factors, and finds every
-  such change, is only tested.
+These hold for any rules and records that are given to `assess`, whenever it returns or refuses them.
 
-Also only tested: the continuity threshold, fixed hours, the share of income, the list of
-contradictions, reading the files and writing the report. Arithmetic that isn't proved to fit is
-checked at run time. test/large.py runs the command on 1.3 million logged days.
+- **Nothing is lost.** Each engagement is assessed once. Each contract that has begun, and each
+  invoice, log and answer, is in exactly one of them. The records are refused if, and only if, an id
+  is listed twice, work starts after `as_of`, or an answer is about a day in no engagement.
+- **Renewals.** Two engagements are always at least the gap apart, and none has a break that long
+  inside it. Each day up to `as_of` that was contracted, invoiced or logged counts exactly once, and
+  no other day counts.
+- **Practice outranks paper.** Where practice shows whether a factor held, that decides it, whatever
+  any contract says. Nothing else can make a factor point to independence.
+- **Contradictions.** Each term that practice contradicts is listed, in whichever renewal it stands,
+  and so is the number of days worked outside any contract. Nothing else is listed.
+- **Silence never helps.** A question shows independence just when somebody answered no about that
+  engagement and nobody answered yes. Whatever the truth about the unknown factors, it wouldn't give
+  a more serious band than the one that was given.
+- **The band** is the most serious that any test gives. An `all` test needs every condition. A
+  weighted test adds each factor's own weight once, and gives the band whose mark that reaches. The
+  band that's shown for each test comes from the same factors. The band without the unknown factors
+  leaves out just those, and is never the more serious of the two.
+- **Changes.** Each suggested change reaches its lower band, and wouldn't if any one factor were left
+  out of it. If any set of factors would lower the band, a part of it that reaches the same band is
+  suggested. So there's always a way to `contractor`.
+- **Thresholds.** Continuity, fixed hours and dependence each begin exactly at the lawyer's number.
+  Hours are unknown if too few logs have times, and so is dependence if no other income is declared
+  for an invoiced day. Neither total of income is more than was billed, and the company's is all of
+  it unless an invoice runs past the engagement.
+
+## What's only tested
+- Counting the logged days and the regular ones, from midnight and from noon.
+- The exact part of other income, or of an unfinished invoice, that falls on the invoiced days.
+- The order of the contradictions and the changes, and that none is listed twice.
+- The names beside the answers, the exact count of conditions that's shown for an `all` test, the
+  total that a score is out of, and which reason a refusal gives.
+- Reading the files, writing the report and the JSON, and the exit codes.
+
+Generated records and rules go through `assess`, and every field of the result is compared with
+[a plain model](src/status/model.tests) that walks the calendar a day at a time. test/large.py runs
+the command on 1.3 million logged days.
+
+The limits on the input, such as that a period can't end before it starts, are checked at run time.
+So is any arithmetic that isn't proved to fit, and it isn't proved that the library never panics.
