@@ -14,6 +14,12 @@ proof fn own_answers_are_heeded(
   require assessed.verdict == verdicts.judge(engagement, rules)
   claim assessed.heeds_answers(freelancer)
 
+  // The assessment's dates pick out the same answers as the engagement's days did.
+  filter_same(
+    freelancer.answers,
+    given => engagement.includes(given.about),
+    given => assessed.includes(given.about),
+  )
   prove engagement.answers == freelancer.answers.filter(given => assessed.includes(given.about))
 
   verdict = assessed.verdict
