@@ -58,6 +58,37 @@ test "too few regular nights show nothing, though they touch enough dates" {
   expect measure(nights, rule).are_fixed(rule) is none
 }
 
+test "a working day may run past both noon and midnight" {
+  logs = [
+    shift("2026-03-02", "11:00", "15:00"),
+    shift("2026-03-02", "16:00", "20:00"),
+    shift("2026-03-03", "00:30", "02:00"),
+    shift("2026-03-03", "11:00", "15:00"),
+    shift("2026-03-03", "16:00", "20:00"),
+    shift("2026-03-04", "00:30", "02:00"),
+  ]
+
+  expect measure(logs, usual) == Hours { logged_days: 2, regular_days: 2 }
+}
+
+test "a day isn't counted twice for having a lunch break" {
+  logs = [shift("2026-03-02", "09:00", "12:00"), shift("2026-03-02", "13:00", "18:00")]
+  expect measure(logs, FixedHoursRule { ..usual, min_percent: 50 }).logged_days == 1
+}
+
+test "an afternoon and the next morning are two days" {
+  logs = [
+    shift("2026-03-02", "09:00", "18:00"),
+    shift("2026-03-03", "09:00", "18:00"),
+    shift("2026-03-04", "09:00", "18:00"),
+    shift("2026-03-07", "13:00", "20:00"),
+    shift("2026-03-08", "11:00", "20:00"),
+  ]
+
+  expect measure(logs, FixedHoursRule { ..usual, min_percent: 75 })
+    == Hours { logged_days: 5, regular_days: 3 }
+}
+
 type ClockHour = Int where 0 <= it < 24
 type Several = Int where 1 <= it <= 6
 
