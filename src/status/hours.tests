@@ -124,6 +124,43 @@ test "the same two shifts on every working day never show free hours" (
   if logs.size / 2 >= min_logged_days { expect measure(logs, rule).are_fixed(rule) == true }
 }
 
+type ClockMinute = Int where 0 <= it < 1440
+type UnderHalfADay = Int where 1 <= it < 720
+type Lateness = Int where 0 <= it <= 60
+
+test "any daily routine of up to 20 hours is fixed, whenever it starts" (
+  lateness: [Lateness?; 7],  // This is none for a day off.
+  start: ClockMinute,
+  shifts_and_pauses: [(UnderHalfADay, UnderHalfADay); 4],
+) {
+  var logs = List<WorkLog>()
+  for day in 0..7 {
+    late = lateness[day] else continue
+    began = 1440 * day + start + late
+    var now = began
+    for (length, pause) in shifts_and_pauses {
+      if now + length <= began + 20 * 60 { logs.push(worked(now, now + length)) }
+      now += length + pause
+    }
+  }
+
+  days = lateness.count(late => late is not none)
+  rule = FixedHoursRule { min_logged_days: max(days, 1), tolerance_minutes: 30, min_percent: 100 }
+  expect measure(logs, rule) == Hours { logged_days: days, regular_days: days }
+}
+
+type DaytimeHour = Int where 8 <= it < 20
+
+test "work between 08:00 and 20:00 counts once for each date, under any rule" (
+  shifts: List<(Several, DaytimeHour, DaytimeHour)>,
+  rule: FixedHoursRule,
+) {
+  logs = shifts.map(
+    ((day, a, b)) => worked(1440 * day + 60 * min(a, b), 1440 * day + 60 * (max(a, b) + 1))
+  )
+  expect measure(logs, rule).logged_days == Set.of(logs.map(log => log.date)).size
+}
+
 type Minute = Int where 0 <= it <= 12
 type Slack = Int where 0 <= it <= 3
 
