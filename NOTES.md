@@ -13,8 +13,8 @@
   free hours can outweigh a few recent months of fixed ones, an answer covers every renewal in its
   engagement, and each contract's terms are compared with the whole engagement's practice.
 - **Whose answer stands when people disagree?** The one that points to employment. Both are shown.
-- **When does a working day begin?** We try midnight and noon. Someone who logs 11:00, 16:00 and
-  00:30 as three starts of one working day is cut in two by both, and their hours can look free.
+- **When does a working day begin?** After a rest of 12 hours, or with a shift that would stretch the
+  day past 20 hours. Both numbers are ours. So a late evening and the next morning can be one day.
 
 ## Rules that must always hold
 1. What really happened outranks any contract term that contradicts it, and the contradiction is
@@ -36,8 +36,8 @@
   no engagement, or if two freelancers have the same id, ignoring case and surrounding spaces.
 - A working day runs from its first start to its last end, to the minute. A shift that ends before
   it starts runs past midnight.
-- Hours also count as fixed if they're regular when days run from noon to noon, as for night shifts.
-  If there are too few such days, the hours are unknown, however many dates they touch.
+- Hours also count as fixed if they're regular when each date is one day, as for split shifts.
+  If there are too few regular working days, the hours are unknown, however many dates they touch.
 - An invoice or other income is spread evenly over its days, and a part is rounded down to the dong.
 - Dependence is unknown until some other income, even 0, is declared for an invoiced day. After that,
   days with none declared count as having none.

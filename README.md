@@ -102,7 +102,7 @@ These hold for any rules and records that are given to `assess`, whenever it ret
   it unless an invoice runs past the engagement.
 
 ## What's only tested
-- Counting the logged days and the regular ones, from midnight and from noon.
+- Sorting shifts into working days, and counting the regular ones.
 - The exact part of other income, or of an unfinished invoice, that falls on the invoiced days.
 - The order of the contradictions and the changes, and that none is listed twice.
 - The names beside the answers, the exact count of conditions that's shown for an `all` test, the

@@ -6,14 +6,14 @@ import ./records { WorkLog }
 import ./rules { FixedHoursRule }
 
 const minutes_per_day = 24 * 60
-const midnight = 0
-const noon = 12 * 60
+const rest_between_days = 12 * 60
+const longest_day = 20 * 60
 
 // Of the days that have times in the logs, `regular_days` is the most that fit one schedule.
 pub data Hours { logged_days: Size, regular_days: Size }
 
-// Both are in minutes.
-data WorkingDay { start: Int, end: Int }
+// A shift or a whole working day, in minutes since the start of day 0.
+data Stint { start: Int, end: Int }
 
 // Returns none if too few days were logged to tell.
 pub fn Hours.are_fixed(self, rule: FixedHoursRule) -> Bool? {
@@ -37,52 +37,74 @@ pub fn measure(logs: [WorkLog], rule: FixedHoursRule) -> Hours {
     result.are_fixed(rule) is none
   }
 
-  by_day = measure_from(midnight, logs, rule.tolerance_minutes)
-  if by_day.are_fixed(rule) == true { return by_day }
+  shifts = logs.filter_map(shift_of).sorted_by(shift => (shift.start, -shift.end))
+  by_rest = tally(working_days(shifts, is_before_rest), rule.tolerance_minutes)
+  if by_rest.are_regular(rule) { return by_rest }
 
-  // A regular night shift can look erratic when it's cut at midnight. That mustn't pass for free
-  // hours, even if there are too few nights to show fixed ones.
-  by_night = measure_from(noon, logs, rule.tolerance_minutes)
-  if by_night.are_regular(rule) { by_night } else { by_day }
+  // A regular split shift can look erratic when its pause is taken for a rest.
+  tally(working_days(shifts, is_same_date), rule.tolerance_minutes)
 }
 
-fn measure_from(day_start: Int, logs: [WorkLog], tolerance: Size) -> Hours {
-  days = working_days(day_start, logs)
-  Hours { logged_days: days.size, regular_days: most_on_one_schedule(days, tolerance) }
-}
-
-// The shifts that begin on one day count once, from the first start to the last end.
-fn working_days(day_start: Int, logs: [WorkLog]) -> List<WorkingDay> {
-  claim result.size <= logs.count(log => log.start is not none)
-
-  var days = Map<Int, WorkingDay>()
-  for log in logs {
-    (some(clock_in), some(clock_out)) = (log.start, log.end) else continue
-    began = log.date.day_number() * minutes_per_day + minute_of(clock_in) - day_start
-    start = began.floor_mod(minutes_per_day)
-    end = start + (minute_of(clock_out) - minute_of(clock_in)).floor_mod(minutes_per_day)
-
-    edit day = days.get_or_insert(began.floor_div(minutes_per_day), WorkingDay { start, end })
-    day = WorkingDay { start: min(day.start, start), end: max(day.end, end) }
-  }
-
-  days.values()
+fn shift_of(log: WorkLog) -> Stint? {
+  (clock_in, clock_out) = (minute_of(try log.start), minute_of(try log.end))
+  start = log.date.day_number() * minutes_per_day + clock_in
+  Stint { start, end: start + (clock_out - clock_in).floor_mod(minutes_per_day) }
 }
 
 fn minute_of(clock: TimeOfDay) -> Int { clock.hour * 60 + clock.minute }
 
+// `shifts` are earliest first. A working day runs from its first start to its last end.
+fn working_days(shifts: [Stint], belongs: pure fn(Stint, Stint) -> Bool) -> List<Stint> {
+  claim result.size <= shifts.size
+
+  var days = List<Stint>()
+  for shift in shifts {
+    if days.last() is some(day) and belongs(day, shift) {
+      days[days.size - 1] = Stint { start: day.start, end: max(day.end, shift.end) }
+    } else {
+      days.push(shift)
+    }
+  }
+
+  days
+}
+
+fn is_same_date(day: Stint, shift: Stint) -> Bool {
+  day.start.floor_div(minutes_per_day) == shift.start.floor_div(minutes_per_day)
+}
+
+// The limit on a day's length parts the days of someone who never takes a full rest.
+fn is_before_rest(day: Stint, shift: Stint) -> Bool {
+  shift.start - day.end < rest_between_days and shift.end <= max(day.end, day.start + longest_day)
+}
+
+fn tally(days: [Stint], tolerance: Size) -> Hours {
+  Hours { logged_days: days.size, regular_days: most_on_one_schedule(days, tolerance) }
+}
+
 // Days fit one schedule if their starts, and also their ends, are at most twice the tolerance
 // apart. An average wouldn't do as the schedule, since a few odd days would drag it off the rest.
-fn most_on_one_schedule(days: [WorkingDay], tolerance: Size) -> Size {
+fn most_on_one_schedule(days: [Stint], tolerance: Size) -> Size {
   spread = 2 * tolerance
-  by_end = days.sorted_by(day => day.end)
+
+  // 00:05 is close to 23:55, so an early start is tried a day later too. One schedule's starts are
+  // less than a day apart, so it can't have both copies.
+  start_spread = min(spread, minutes_per_day - 1)
+  overlaid = days.map(day => day.moved_to(0))
+  early = overlaid.filter(day => day.start < start_spread).map(day => day.moved_to(1))
+  by_end = (overlaid + early).sorted_by(day => day.end)
   var most: Size = 0
-  for earliest in Set.of(days.map(day => day.start)) {
-    ends = by_end.filter(day => 0 <= day.start - earliest <= spread).map(day => day.end)
+  for earliest in Set.of(overlaid.map(day => day.start)) {
+    ends = by_end.filter(day => 0 <= day.start - earliest <= start_spread).map(day => day.end)
     for at, first in ends {
       most = max(most, ends[at..].partition_point(end => end - first <= spread))
     }
   }
 
   most
+}
+
+fn Stint.moved_to(self, day_number: Int) -> Stint {
+  start = day_number * minutes_per_day + @start.floor_mod(minutes_per_day)
+  Stint { start, end: start + @end - @start }
 }

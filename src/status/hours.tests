@@ -89,6 +89,14 @@ test "an afternoon and the next morning are two days" {
     == Hours { logged_days: 5, regular_days: 3 }
 }
 
+test "a split shift is regular even if its pause is as long as a rest" {
+  logs = ["2026-03-02", "2026-03-03"].flat_map(day => [
+    shift(day, "07:00", "09:00"),
+    shift(day, "21:00", "23:00"),
+  ])
+  expect measure(logs, usual) == Hours { logged_days: 2, regular_days: 2 }
+}
+
 type ClockHour = Int where 0 <= it < 24
 type Several = Int where 1 <= it <= 6
 

@@ -203,49 +203,78 @@ fn smallest_changes(against: [Factor], rules: Rules) -> List<Change> {
 }
 
 pub fn hours_kept(logs: [WorkLog], rule: FixedHoursRule) -> Hours {
-  by_day = hours_from(0, logs, rule.tolerance_minutes)
-  by_night = hours_from(12, logs, rule.tolerance_minutes)
-  has_fixed_days = by_day.logged_days >= rule.min_logged_days and is_regular(by_day, rule)
-  if has_fixed_days or not is_regular(by_night, rule) { by_day } else { by_night }
+  shifts = logs.filter_map(shift_of)
+  by_date = hours_of(days_by_date(shifts), rule.tolerance_minutes)
+  by_rest = hours_of(days_by_rest(shifts), rule.tolerance_minutes)
+  if is_regular(by_rest, rule) { by_rest } else { by_date }
 }
 
 fn is_regular(kept: Hours, rule: FixedHoursRule) -> Bool {
   kept.regular_days >= (kept.logged_days * rule.min_percent).ceil_div(100)
 }
 
-// Both ends are in minutes since the midnight at which `day` began.
-data Shift { day: Int, start: Int, end: Int }
+// Both ends are in minutes since the start of day 0.
+data Shift { date: Date, start: Int, end: Int }
 
-fn hours_from(first_hour: Int, logs: [WorkLog], tolerance: Int) -> Hours {
-  shifts = logs.filter_map(log => shift_of(log, first_hour))
-  days = Set.of(shifts.map(shift => shift.day)).map(day => {
-    own = shifts.filter(shift => shift.day == day)
+fn shift_of(log: WorkLog) -> Shift? {
+  (from, to) = (try log.start, try log.end)
+  midnight = 1440 * log.date.day_number()
+  start = midnight + 60 * from.hour + from.minute
+  var end = midnight + 60 * to.hour + to.minute
+  if end < start { end += 1440 }
+  Shift { date: log.date, start, end }
+}
+
+fn days_by_date(shifts: [Shift]) -> List<Shift> {
+  Set.of(shifts.map(shift => shift.date)).map(date => {
+    own = shifts.filter(shift => shift.date == date)
     start = own.map(shift => shift.start).min() else panic("the day has a shift")
     end = own.map(shift => shift.end).max() else panic("the day has a shift")
-    Shift { day, start, end }
+    Shift { date, start, end }
   })
+}
+
+// Each day begins with the earliest shift that's left, and grows until no other can lengthen it.
+fn days_by_rest(shifts: [Shift]) -> List<Shift> {
+  var left = copy shifts, days = List<Shift>()
+  while left.min_by(shift => (shift.start, -shift.end)) is some(first) {
+    var day = copy first
+    latest = max(day.end, day.start + 20 * 60)
+    reachable =
+      left.filter(one => left.all(other => other.start > one.start or other.end <= latest))
+    loop {
+      next = reachable.first_where(one => one.start < day.end + 12 * 60 and one.end > day.end)
+      day.end = next?.end else break
+    }
+
+    left.retain(shift => shift.end > day.end)
+    days.push(day)
+  }
+
+  days
+}
+
+fn hours_of(days: [Shift], tolerance: Int) -> Hours {
+  // Each day is set beside a schedule on its own date, and on the dates before and after.
+  placings = days.map(day => [-1, 0, 1].map(offset => {
+    midnight = 1440 * (day.date.day_number() + offset)
+    (day.start - midnight, day.end - midnight)
+  }))
+
+  all = placings.flat_map(own => own)
 
   // A best schedule can be moved later until some day's start, and some day's end, only just fit.
   var best: Size = 0
-  for start in days.map(day => day.start + tolerance) {
-    for end in days.map(day => day.end + tolerance) {
-      fits = days.count(day => max((day.start - start).abs(), (day.end - end).abs()) <= tolerance)
+  for start in all.map(times => times.0 + tolerance) {
+    for end in all.map(times => times.1 + tolerance) {
+      fits = placings.count(
+        own => own.any(((from, to)) => max((from - start).abs(), (to - end).abs()) <= tolerance)
+      )
       best = max(best, fits)
     }
   }
 
   Hours { logged_days: days.size, regular_days: best }
-}
-
-fn shift_of(log: WorkLog, first_hour: Int) -> Shift? {
-  (from, to) = (try log.start, try log.end)
-  start = 60 * from.hour + from.minute
-  var end = 60 * to.hour + to.minute
-  if end < start { end += 1440 }
-
-  day = log.date.day_number()
-  if from.hour >= first_hour { return Shift { day, start, end } }
-  Shift { day: day - 1, start: start + 1440, end: end + 1440 }
 }
 
 pub fn income_on(days: [Date], invoices: [Invoice], other_income: [Invoice]) -> Income? {
