@@ -58,6 +58,18 @@ test "too few regular nights show nothing, though they touch enough dates" {
   expect measure(nights, rule).are_fixed(rule) is none
 }
 
+test "too few nights show nothing, even if one of them ran late" {
+  nights = [
+    shift("2026-03-02", "22:00", "02:00"),
+    shift("2026-03-03", "03:00", "06:00"),
+    shift("2026-03-05", "22:00", "02:00"),
+    shift("2026-03-06", "03:00", "08:00"),
+  ]
+
+  rule = FixedHoursRule { ..usual, min_logged_days: 3 }
+  expect measure(nights, rule).are_fixed(rule) is none
+}
+
 test "a working day may run past both noon and midnight" {
   logs = [
     shift("2026-03-02", "11:00", "15:00"),
