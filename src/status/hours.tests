@@ -169,6 +169,25 @@ test "any daily routine of up to 20 hours is fixed, whenever it starts" (
   expect measure(logs, rule) == Hours { logged_days: days, regular_days: days }
 }
 
+type HourOfWork = Int where 0 <= it < 12
+
+test "however erratic they are, too few working days show nothing" (
+  days: [(ClockHour, List<HourOfWork>); 4],
+  min_percent: Percent,
+) {
+  var logs = List<WorkLog>()
+  for at, (start, hours_worked) in days {
+    for hour in hours_worked {
+      began = 72 * at + start + hour
+      logs.push(worked(60 * began, 60 * (began + 1)))
+    }
+  }
+
+  min_logged_days = days.count(day => not day.1.is_empty()) + 1
+  rule = FixedHoursRule { ..usual, min_logged_days, min_percent }
+  expect measure(logs, rule).are_fixed(rule) is none
+}
+
 type DaytimeHour = Int where 8 <= it < 20
 
 test "work between 08:00 and 20:00 counts once for each date, under any rule" (
