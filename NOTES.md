@@ -36,8 +36,8 @@
   no engagement, or if two freelancers have the same id, ignoring case and surrounding spaces.
 - A working day runs from its first start to its last end, to the minute. A shift that ends before
   it starts runs past midnight.
-- Hours also count as fixed if they're regular when each date is one day, as for split shifts.
-  If there are too few regular working days, the hours are unknown, however many dates they touch.
+- With too few working days, the hours are unknown, however many dates they touch.
+- Hours that look free are judged again with each date as one day, so that split shifts are fixed.
 - An invoice or other income is spread evenly over its days, and a part is rounded down to the dong.
 - Dependence is unknown until some other income, even 0, is declared for an invoiced day. After that,
   days with none declared count as having none.

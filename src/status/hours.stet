@@ -24,10 +24,7 @@ pub fn Hours.are_fixed(self, rule: FixedHoursRule) -> Bool? {
     is_fixed == (100 * @regular_days / @logged_days >= rule.min_percent)
   }
 
-  if @logged_days < rule.min_logged_days { none } else { @are_regular(rule) }
-}
-
-fn Hours.are_regular(self, rule: FixedHoursRule) -> Bool {
+  if @logged_days < rule.min_logged_days { return none }
   @regular_days * 100 >= @logged_days * rule.min_percent
 }
 
@@ -39,7 +36,7 @@ pub fn measure(logs: [WorkLog], rule: FixedHoursRule) -> Hours {
 
   shifts = logs.filter_map(shift_of).sorted_by(shift => (shift.start, -shift.end))
   by_rest = tally(working_days(shifts, is_before_rest), rule.tolerance_minutes)
-  if by_rest.are_regular(rule) { return by_rest }
+  if by_rest.are_fixed(rule) != false { return by_rest }
 
   // A regular split shift can look erratic when its pause is taken for a rest.
   tally(working_days(shifts, is_same_date), rule.tolerance_minutes)

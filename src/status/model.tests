@@ -206,7 +206,8 @@ pub fn hours_kept(logs: [WorkLog], rule: FixedHoursRule) -> Hours {
   shifts = logs.filter_map(shift_of)
   by_date = hours_of(days_by_date(shifts), rule.tolerance_minutes)
   by_rest = hours_of(days_by_rest(shifts), rule.tolerance_minutes)
-  if is_regular(by_rest, rule) { by_rest } else { by_date }
+  looks_free = by_rest.logged_days >= rule.min_logged_days and not is_regular(by_rest, rule)
+  if looks_free { by_date } else { by_rest }
 }
 
 fn is_regular(kept: Hours, rule: FixedHoursRule) -> Bool {
