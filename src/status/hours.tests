@@ -109,6 +109,16 @@ test "a split shift is regular even if its pause is as long as a rest" {
   expect measure(logs, usual) == Hours { logged_days: 2, regular_days: 2 }
 }
 
+test "a day off that a timesheet gives as 00:00 to 00:00 doesn't show free hours" {
+  logs = [
+    shift("2026-03-05", "09:00", "18:00"),
+    shift("2026-03-06", "09:00", "18:00"),
+    shift("2026-03-07", "00:00", "00:00"),
+  ]
+
+  expect measure(logs, usual) == Hours { logged_days: 2, regular_days: 2 }
+}
+
 type ClockHour = Int where 0 <= it < 24
 type Several = Int where 1 <= it <= 6
 
