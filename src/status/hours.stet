@@ -29,8 +29,8 @@ pub fn Hours.are_fixed(self, rule: FixedHoursRule) -> Bool? {
 }
 
 pub fn measure(logs: [WorkLog], rule: FixedHoursRule) -> Hours {
-  // Too few logs with times can't show that the hours were free.
-  claim if logs.count(log => log.start is not none) < rule.min_logged_days {
+  // Too few logs with any time between their start and end can't show that the hours were free.
+  claim if logs.count(log => log.start != log.end) < rule.min_logged_days {
     result.are_fixed(rule) is none
   }
 

@@ -198,6 +198,14 @@ test "however erratic they are, too few working days show nothing" (
   expect measure(logs, rule).are_fixed(rule) is none
 }
 
+test "logs with no hours in them make no difference" (
+  logs: List<WorkLog>,
+  blanks: List<(Date, TimeOfDay?)>,
+) {
+  empty = blanks.map(((day, clock)) => WorkLog { date: day, start: clock, end: clock })
+  expect measure(logs + empty, usual) == measure(logs, usual)
+}
+
 type DaytimeHour = Int where 8 <= it < 20
 
 test "work between 08:00 and 20:00 counts once for each date, under any rule" (
