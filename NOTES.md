@@ -35,7 +35,8 @@
 - The records are refused if a log or an invoice starts after `as_of`, if answers are about a day in
   no engagement, or if two freelancers have the same id, ignoring case and surrounding spaces.
 - A working day runs from its first start to its last end, to the minute. A shift that ends before
-  it starts runs past midnight.
+  it starts runs past midnight. A log that starts and ends in the same minute counts as having no
+  times, so its date is engaged but shows nothing about the hours.
 - With too few working days, the hours are unknown, however many dates they touch.
 - Hours that look free are judged again with each date as one day, so that split shifts are fixed.
 - An invoice or other income is spread evenly over its days, and a part is rounded down to the dong.

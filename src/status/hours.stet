@@ -42,8 +42,11 @@ pub fn measure(logs: [WorkLog], rule: FixedHoursRule) -> Hours {
   tally(working_days(shifts, is_same_date), rule.tolerance_minutes)
 }
 
+// Equal times are what a timesheet has for a day off or a missed clock-out, so they show no hours.
 fn shift_of(log: WorkLog) -> Stint? {
   (clock_in, clock_out) = (minute_of(try log.start), minute_of(try log.end))
+  if clock_in == clock_out { return none }
+
   start = log.date.day_number() * minutes_per_day + clock_in
   Stint { start, end: start + (clock_out - clock_in).floor_mod(minutes_per_day) }
 }

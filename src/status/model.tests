@@ -222,6 +222,7 @@ fn shift_of(log: WorkLog) -> Shift? {
   midnight = 1440 * log.date.day_number()
   start = midnight + 60 * from.hour + from.minute
   var end = midnight + 60 * to.hour + to.minute
+  if end == start { return none }
   if end < start { end += 1440 }
   Shift { date: log.date, start, end }
 }
