@@ -26,6 +26,12 @@ test "the part of an invoice that's still to be worked is left out" {
     == Income { from_company: 620, from_others: 310 }
 }
 
+test "rounding doesn't take a share that's exactly at the mark below it" {
+  so_far = invoice("2026-01-01", "2026-01-15", 0).span()
+  income = measure([january(70_000_000)], [january(30_000_000)], so_far)
+  expect income?.is_dependent(DependenceRule { min_percent: 70 }) == true
+}
+
 test "declaring no other income isn't the same as declaring nothing" {
   period = year(0).span()
   expect measure([january(900)], [year(0)], period) == Income { from_company: 900, from_others: 0 }
