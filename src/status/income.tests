@@ -71,3 +71,27 @@ test "invoices and other income that overlap in any way match the model" (
   expect measure(invoices, other_income, period.span())
     == model.income_on(period.from.through(period.to), invoices, other_income)
 }
+
+// The answer is in 360,360ths of a dong, which any invoice of up to 13 days divides exactly.
+fn exactly_earned(invoices: [Invoice], days: [Date]) -> Int {
+  invoices.sum(one => {
+    own = one.from.through(one.to)
+    one.dong * (360_360 / own.size) * own.count(day => days.has(day))
+  })
+}
+
+test "the company's share is never less than it would be in exact fractions" (
+  ours: List<((Day, Day), u8)>,
+  theirs: List<((Day, Day), u8)>,
+  days: (Day, Day),
+) {
+  invoices = ours.map(one => billed(one.0, one.1))
+  other_income = theirs.map(one => billed(one.0, one.1))
+  period = billed(days, 0)
+  income = measure(invoices, other_income, period.span()) else return
+
+  invoiced = period.from.through(period.to)
+    .filter(day => invoices.any(one => one.from <= day and day <= one.to))
+  expect income.from_company * exactly_earned(other_income, invoiced)
+    >= income.from_others * exactly_earned(invoices, invoiced)
+}
