@@ -39,7 +39,8 @@
   times, so its date is engaged but shows nothing about the hours.
 - With too few working days, the hours are unknown, however many dates they touch.
 - Hours that look free are judged again with each date as one day, so that split shifts are fixed.
-- An invoice or other income is spread evenly over its days, and a part is rounded down to the dong.
+- An invoice or other income is spread evenly over its days. A part is rounded to the dong, up for
+  the company and down for other clients, so that rounding never shows independence.
 - Dependence is unknown until some other income, even 0, is declared for an invoiced day. After that,
   days with none declared count as having none.
 - A suggested change says how the same engagement would be banded if those factors pointed to

@@ -57,9 +57,10 @@ pub fn measure(invoices: [Invoice], other_income: [Invoice], period: Span) -> In
   if invoiced.is_empty() { return none }
   if not other_income.any(other => spans.count_days(invoiced, other.span()) > 0) { return none }
 
+  // Rounding mustn't take the company's share below the lawyer's mark.
   income = Income {
-    from_company: invoices.sum(invoice => earned_on([period], invoice)),
-    from_others: other_income.sum(other => earned_on(invoiced, other)),
+    from_company: invoices.sum(invoice => earned_on([period], invoice, :up)),
+    from_others: other_income.sum(other => earned_on(invoiced, other, :down)),
   }
 
   if income.total() > 0 { income } else { none }
@@ -70,11 +71,17 @@ spec fn share_a_day(invoice: Invoice, other: Invoice, period: Span) -> Bool {
     <= min(min(invoice.to.day_number(), other.to.day_number()), period.last)
 }
 
-// An invoice is spread evenly over its days, and a part of one is rounded down to a whole dong.
-fn earned_on(days: [Span], invoice: Invoice) -> i128 {
+type Rounding = up | down
+
+// An invoice is spread evenly over its days, and a part of one is rounded to a whole dong.
+fn earned_on(days: [Span], invoice: Invoice, rounding: Rounding) -> i128 {
   claim 0 <= result <= invoice.dong
   claim if any span in days { span.contains(invoice.span()) } { result == invoice.dong }
 
   billed = invoice.span()
-  i128(invoice.dong) * spans.count_days(days, billed) / billed.size()
+  dong_days = i128(invoice.dong) * spans.count_days(days, billed)
+  match rounding {
+    :up => (dong_days + billed.size() - 1) / billed.size()
+    :down => dong_days / billed.size()
+  }
 }

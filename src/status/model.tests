@@ -283,7 +283,11 @@ pub fn income_on(days: [Date], invoices: [Invoice], other_income: [Invoice]) -> 
   invoiced = days.filter(day => invoices.any(invoice => bills(invoice, day)))
   if not invoiced.any(day => other_income.any(other => bills(other, day))) { return none }
 
-  from_company = invoices.sum(invoice => part_of(invoice, invoiced))
+  from_company = invoices.sum(invoice => {
+    outside = invoice.from.through(invoice.to).filter(day => not invoiced.has(day))
+    invoice.dong - part_of(invoice, outside)
+  })
+
   from_others = other_income.sum(other => part_of(other, invoiced))
   if from_company == 0 and from_others == 0 { none } else { Income { from_company, from_others } }
 }
