@@ -41,6 +41,11 @@ pub fn Practice.of(engagement: Engagement, rules: Rules) -> Practice {
     == income.measure(engagement.invoices, engagement.other_income, engagement.span)
       ?.is_dependent(rules.financial_dependence)
 
+  // The figures that are shown are the ones that were judged.
+  claim result.hours == hours.measure(engagement.work_logs, rules.fixed_hours)
+  claim result.income
+    == income.measure(engagement.invoices, engagement.other_income, engagement.span)
+
   // A question is answered no only if somebody said no, and nobody said yes.
   claim sums_up(result.shows(:supervision, rules), engagement.answers, given => given.supervision)
   claim sums_up(
