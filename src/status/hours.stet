@@ -97,7 +97,7 @@ fn most_on_one_schedule(days: [Stint], tolerance: Size) -> Size {
   for earliest in Set.of(overlaid.map(day => day.start)) {
     ends = by_end.filter(day => 0 <= day.start - earliest <= start_spread).map(day => day.end)
     for at, first in ends {
-      most = max(most, ends[at..].partition_point(end => end - first <= spread))
+      while ends.get(at + most) is some(next) and next - first <= spread { most += 1 }
     }
   }
 
