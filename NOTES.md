@@ -1,6 +1,12 @@
 # Notes
 
 ## Open questions about the spec
+- **Are a rota, a half-day Saturday or frequent overtime free hours?** Today they can be, since both
+  ends of a day have to fit one schedule. At 80%, someone who always starts at 09:00 and stays two
+  hours late one day in four shows independence. We could judge each weekday apart, or starts alone.
+- **How much of an engagement must the evidence cover?** Today one invoiced day can show financial
+  independence for a year, even if it's billed at 0 dong, and `min_logged_days` erratic days outweigh
+  any number of logs with no times. Below a share that the lawyer sets, they could be unknown.
 - **Can a contract alone show independence?** We say no. If it could, a lead who left a question
   unanswered would get the benefit of the contract's boilerplate. A term that points to employment
   does stand until practice contradicts it.
@@ -11,10 +17,14 @@
   engagement, but its length counts only the days that were contracted, invoiced or logged.
 - **Should recent practice weigh more than old?** We judge an engagement as a whole. So years of
   free hours can outweigh a few recent months of fixed ones, an answer covers every renewal in its
-  engagement, and each contract's terms are compared with the whole engagement's practice.
+  engagement, and each contract's terms are compared with the whole engagement's practice. So a "no"
+  about 2020 outranks a later renewal that admits supervision. We could ask again for each renewal.
 - **Whose answer stands when people disagree?** The one that points to employment. Both are shown.
 - **When does a working day begin?** After a rest of 12 hours, or with a shift that would stretch the
   day past 20 hours. Both numbers are ours. So a late evening and the next morning can be one day.
+- **Do your timesheets end shifts at 24:00?** We refuse that time, and it has to be written as 00:00.
+- **Is a `renewal_gap_days` under 3 ever meant?** We accept it, and work that's logged with no contract
+  or invoice then becomes a new engagement after each weekend, or at 0, every day.
 
 ## Rules that must always hold
 1. What really happened outranks any contract term that contradicts it, and the contradiction is
@@ -22,8 +32,8 @@
 2. Renewals separated by less than the supplied gap are one engagement. A break of at least that gap
    starts another.
 3. No day is counted twice, and none is left out.
-4. An unanswered question never counts as evidence of independence, so silence never earns a better
-   band than an answer would have.
+4. An unanswered question never counts as evidence of independence, so an unknown factor never earns
+   a better band than evidence about it would have.
 5. The band is the most serious one that any of the lawyer's tests gives.
 6. Making a suggested change really reaches the band that it promises, and no part of it is needless.
 

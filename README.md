@@ -27,7 +27,7 @@ Each factor points to employment when it's true.
 
 Only evidence of practice can show independence. Without any, a factor is `unknown`, unless a
 contract admits it. **Unknown factors count toward employment,** and the report also gives the band
-without them, so you can see whether more evidence could help.
+without them. A factor that a contract admits counts in both bands, until practice shows otherwise.
 
 ## The input
 Both files are JSON. Unknown names are refused, and every period includes both of its ends.
@@ -47,7 +47,7 @@ Both files are JSON. Unknown names are refused, and every period includes both o
 | `contracts` | `id`, `from` | `to`, and `terms`: true or false for any factor but continuity |
 | `invoices` to the company | `from` and `to`, which are the days of the work, and `dong` | |
 | `other_income` from other clients | the same, where 0 dong declares that there was none | |
-| `work_logs` | `date` | `start` and `end`, such as `"09:00"` |
+| `work_logs` | `date` | `start` and `end`, such as `"09:00"`. Midnight is `"00:00"`, and equal times count as none |
 | `answers` | `by`, and `about`, which is any day of the engagement | true or false for `supervision`, `company_equipment` and `personal_service` |
 
 ## The library
@@ -96,14 +96,17 @@ These hold for any rules and records that are given to `assess`, whenever it ret
 - **Changes.** Each suggested change reaches its lower band, and wouldn't if any one factor were left
   out of it. If any set of factors would lower the band, a part of it that reaches the same band is
   suggested. So there's always a way to `contractor`.
-- **Thresholds.** Continuity, fixed hours and dependence each begin exactly at the lawyer's number.
-  Hours are unknown if too few logs have times, and so is dependence if no other income is declared
-  for an invoiced day. Neither total of income is more than was billed, and the company's is all of
-  it unless an invoice runs past the engagement.
+- **Thresholds.** Continuity, fixed hours and dependence each begin exactly at the lawyer's number,
+  going by the days and dong that are shown. Counting the hours' days and apportioning the dong are
+  only tested. Hours are unknown if too few logs have two different times, and so is dependence if no
+  other income is declared for an invoiced day. Neither total of income is more than was billed, and
+  the company's is all of it unless an invoice runs past the engagement.
 
 ## What's only tested
-- Sorting shifts into working days, and counting the regular ones.
-- The exact part of other income, or of an unfinished invoice, that falls on the invoiced days.
+- Sorting shifts into working days, and counting the regular ones. That includes that enough days
+  give an answer, and that too few don't when each has several logs.
+- The exact part of other income, or of an unfinished invoice, that falls on the invoiced days, and
+  that rounding it never lowers the company's share.
 - The order of the contradictions and the changes, and that none is listed twice.
 - The names beside the answers, the exact count of conditions that's shown for an `all` test, the
   total that a score is out of, and which reason a refusal gives.

@@ -12,7 +12,7 @@ import ./rules { Band, Rules, Test, more_factors_never_help }
 pub data Verdict {
   // Factors that are unknown count toward employment here.
   band: Band,
-  // This is lower than `band` if the missing evidence could make a difference.
+  // They don't here, but one that a contract admits still does.
   band_without_unknowns: Band,
   practice: Practice,
   // There's one for each factor, in the order of `Factor.all`.
