@@ -1,31 +1,5 @@
 # Notes
 
-## Open questions about the spec
-- **Are a rota, a half-day Saturday or frequent overtime free hours?** Today they can be, since both
-  ends of a day have to fit one schedule. At 80%, someone who always starts at 09:00 and stays two
-  hours late one day in four shows independence. We could judge each weekday apart, or starts alone.
-- **How much of an engagement must the evidence cover?** Today one invoiced day can show financial
-  independence for a year, even if it's billed at 0 dong, and `min_logged_days` erratic days outweigh
-  any number of logs with no times. Below a share that the lawyer sets, they could be unknown.
-- **Can a contract alone show independence?** We say no. If it could, a lead who left a question
-  unanswered would get the benefit of the contract's boilerplate. A term that points to employment
-  does stand until practice contradicts it.
-- **What band does an engagement get while questions are open?** The one it would get if they all
-  went against the company, so a new freelancer with a thin file can show as an employee. The band
-  without the unknown factors is shown beside it.
-- **Do the days between two renewals count toward continuity?** We say no: the renewals are one
-  engagement, but its length counts only the days that were contracted, invoiced or logged.
-- **Should recent practice weigh more than old?** We judge an engagement as a whole. So years of
-  free hours can outweigh a few recent months of fixed ones, an answer covers every renewal in its
-  engagement, and each contract's terms are compared with the whole engagement's practice. So a "no"
-  about 2020 outranks a later renewal that admits supervision. We could ask again for each renewal.
-- **Whose answer stands when people disagree?** The one that points to employment. Both are shown.
-- **When does a working day begin?** After a rest of 12 hours, or with a shift that would stretch the
-  day past 20 hours. Both numbers are ours. So a late evening and the next morning can be one day.
-- **Do your timesheets end shifts at 24:00?** We refuse that time, and it has to be written as 00:00.
-- **Is a `renewal_gap_days` under 3 ever meant?** We accept it, and work that's logged with no contract
-  or invoice then becomes a new engagement after each weekend, or at 0, every day.
-
 ## Rules that must always hold
 1. What really happened outranks any contract term that contradicts it, and the contradiction is
    reported.
@@ -38,12 +12,25 @@
 6. Making a suggested change really reaches the band that it promises, and no part of it is needless.
 
 ## Other rules
+- A contract alone can't show independence. A term that points to employment stands until practice
+  contradicts it.
+- Unknown factors count toward employment, so a new freelancer with a thin file can show as an
+  employee.
+- When people disagree, a yes beats a no. Both are shown.
+- An engagement is judged as a whole. Old practice weighs as much as recent, an answer covers every
+  renewal, and each contract's terms are compared with the whole engagement's practice.
+- The free days between two renewals don't count toward continuity.
 - A break is the number of free days between two periods, so back-to-back contracts are 0 apart.
+- Any `renewal_gap_days` is accepted. Under 3, work that's only logged becomes a new engagement after
+  each weekend, or at 0, every day.
 - Work that's logged or invoiced outside every contract can close a break, or be an engagement of
   its own, and is reported as a contradiction.
 - A contract that starts after `as_of` is ignored, and a freelancer with no engagement isn't listed.
 - The records are refused if a log or an invoice starts after `as_of`, if answers are about a day in
   no engagement, or if two freelancers have the same id, ignoring case and surrounding spaces.
+- A time of "24:00" is refused, and has to be written as "00:00".
+- A working day begins after a rest of 12 hours, or with a shift that would stretch the day past 20
+  hours. So a late evening and the next morning can be one day.
 - A working day runs from its first start to its last end, to the minute. A shift that ends before
   it starts runs past midnight. A log that starts and ends in the same minute counts as having no
   times, so its date is engaged but shows nothing about the hours.
