@@ -179,6 +179,23 @@ test "any daily routine of up to 20 hours is fixed, whenever it starts" (
   expect measure(logs, rule) == Hours { logged_days: days, regular_days: days }
 }
 
+type DayLength = Int where 1 <= it <= 22 * 60
+
+test "days that start together are fixed, whenever they end" (
+  days: [(Lateness, DayLength)?; 7],  // This is none for a day off.
+  start: ClockMinute,
+) {
+  var logs = List<WorkLog>()
+  for day in 0..7 {
+    (late, length) = days[day] else continue
+    began = 1440 * day + start + late
+    logs.push(worked(began, began + length))
+  }
+
+  rule = FixedHoursRule { min_logged_days: 1, tolerance_minutes: 30, min_percent: 100 }
+  expect measure(logs, rule) == Hours { logged_days: logs.size, regular_days: logs.size }
+}
+
 type HourOfWork = Int where 0 <= it < 12
 
 test "however erratic they are, too few working days show nothing" (
