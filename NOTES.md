@@ -10,6 +10,7 @@
    a better band than evidence about it would have.
 5. The band is the most serious one that any of the lawyer's tests gives.
 6. Making a suggested change really reaches the band that it promises, and no part of it is needless.
+7. Overtime isn't freedom. Days that start together fit one schedule, whenever they end.
 
 ## Other rules
 - A contract alone can't show independence. A term that points to employment stands until practice
@@ -34,6 +35,7 @@
 - A working day runs from its first start to its last end, to the minute. A shift that ends before
   it starts runs past midnight. A log that starts and ends in the same minute counts as having no
   times, so its date is engaged but shows nothing about the hours.
+- Starts agree across midnight too, so 23:55 and 00:05 are ten minutes apart.
 - With too few working days, the hours are unknown, however many dates they touch.
 - Hours that look free are judged again with each date as one day, so that split shifts are fixed.
 - An invoice or other income is spread evenly over its days. A part is rounded to the dong, up for

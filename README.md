@@ -19,11 +19,13 @@ Each factor points to employment when it's true.
 | Factor | It's true if |
 |-|-|
 | `continuity` | at least `min_days` days were contracted, invoiced or logged |
-| `fixed_hours` | at least `min_percent` of the logged days start and end within `tolerance_minutes` of one schedule. It takes `min_logged_days` with times to tell |
+| `fixed_hours` | at least `min_percent` of the logged days start within `tolerance_minutes` of one time of day, whenever they end. It takes `min_logged_days` with times to tell |
 | `financial_dependence` | the company paid at least `min_percent` of the freelancer's income on the days that it was invoiced for |
 | `supervision` | someone answers that the company directs the work |
 | `company_equipment` | someone answers that the company supplies the equipment |
 | `personal_service` | someone answers that the freelancer **can't** send a substitute |
+
+Hours are judged by their starts alone, so **a rota with different starts can still look free.**
 
 Only evidence of practice can show independence. Without any, a factor is `unknown`, unless a
 contract admits it. **Unknown factors count toward employment,** and the report also gives the band
@@ -104,7 +106,8 @@ These hold for any rules and records that are given to `assess`, whenever it ret
 
 ## What's only tested
 - Sorting shifts into working days, and counting the regular ones. That includes that enough days
-  give an answer, and that too few don't when each has several logs.
+  give an answer, that too few don't when each has several logs, and that ignoring the ends never
+  makes the hours look freer.
 - The exact part of other income, or of an unfinished invoice, that falls on the invoiced days, and
   that rounding it never lowers the company's share.
 - The order of the contradictions and the changes, and that none is listed twice.

@@ -58,7 +58,7 @@ fn evidence(finding: Finding, practice: Practice) -> Text {
     :fixed_hours => {
       days = practice.hours.logged_days.with_noun("day", "days")
       if finding.in_practice is none { return "hours logged on {days}, too few to tell" }
-      "{practice.hours.regular_days} of {days} on one schedule"
+      "{practice.hours.regular_days} of {days} started at about the same time"
     }
     :financial_dependence => {
       income = practice.income else return "needs invoices, and other income for the same days"

@@ -9,7 +9,7 @@ const minutes_per_day = 24 * 60
 const rest_between_days = 12 * 60
 const longest_day = 20 * 60
 
-// Of the days that have times in the logs, `regular_days` is the most that fit one schedule.
+// Of the days that have times in the logs, `regular_days` is the most whose starts agree.
 pub data Hours { logged_days: Size, regular_days: Size }
 
 // A shift or a whole working day, in minutes since the start of day 0.
@@ -82,29 +82,18 @@ fn tally(days: [Stint], tolerance: Size) -> Hours {
   Hours { logged_days: days.size, regular_days: most_on_one_schedule(days, tolerance) }
 }
 
-// Days fit one schedule if their starts, and also their ends, are at most twice the tolerance
-// apart. An average wouldn't do as the schedule, since a few odd days would drag it off the rest.
+// Days fit one schedule if their starts are at most twice the tolerance apart, whenever they end.
+// An average wouldn't do as the schedule, since a few odd days would drag it off the rest.
 fn most_on_one_schedule(days: [Stint], tolerance: Size) -> Size {
-  spread = 2 * tolerance
-
-  // 00:05 is close to 23:55, so an early start is tried a day later too. One schedule's starts are
-  // less than a day apart, so it can't have both copies.
-  start_spread = min(spread, minutes_per_day - 1)
-  overlaid = days.map(day => day.moved_to(0))
-  early = overlaid.filter(day => day.start < start_spread).map(day => day.moved_to(1))
-  by_end = (overlaid + early).sorted_by(day => day.end)
+  // 00:05 is close to 23:55, so each start is tried a day later too. One schedule's starts are less
+  // than a day apart, so it can't have both copies.
+  spread = min(2 * tolerance, minutes_per_day - 1)
+  starts = days.map(day => day.start.floor_mod(minutes_per_day)).sorted()
+  twice_round = starts + starts.map(start => start + minutes_per_day)
   var most: Size = 0
-  for earliest in Set.of(overlaid.map(day => day.start)) {
-    ends = by_end.filter(day => 0 <= day.start - earliest <= start_spread).map(day => day.end)
-    for at, first in ends {
-      while ends.get(at + most) is some(next) and next - first <= spread { most += 1 }
-    }
+  for at, first in starts {
+    while twice_round.get(at + most) is some(next) and next - first <= spread { most += 1 }
   }
 
   most
-}
-
-fn Stint.moved_to(self, day_number: Int) -> Stint {
-  start = day_number * minutes_per_day + @start.floor_mod(minutes_per_day)
-  Stint { start, end: start + @end - @start }
 }

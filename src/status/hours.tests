@@ -26,7 +26,18 @@ test "the tolerance reaches both ways from the schedule" {
   early = shift("2026-03-02", "08:30", "17:30")
   expect measure([early, shift("2026-03-03", "09:30", "18:30")], usual).regular_days == 2
   expect measure([early, shift("2026-03-03", "09:31", "18:30")], usual).regular_days == 1
-  expect measure([early, shift("2026-03-03", "09:30", "18:31")], usual).regular_days == 1
+  expect measure([early, shift("2026-03-03", "09:30", "18:31")], usual).regular_days == 2
+}
+
+test "a tolerance of half a day fits every start, and counts each once" {
+  logs = [
+    shift("2026-03-02", "00:00", "04:00"),
+    shift("2026-03-04", "08:00", "12:00"),
+    shift("2026-03-06", "16:00", "20:00"),
+  ]
+
+  rule = FixedHoursRule { ..usual, tolerance_minutes: each(720, 100_000) }
+  expect measure(logs, rule) == Hours { logged_days: 3, regular_days: 3 }
 }
 
 test "a night shift is regular whether it ends, starts or pauses around midnight" {
@@ -252,10 +263,7 @@ test "the search finds as many days as trying every schedule" (
   }
 
   for start in 0..=12 {
-    for end in 0..=12 {
-      fits = minutes.count(day => max((day.0 - start).abs(), (day.1 - end).abs()) <= tolerance)
-      best = max(best, fits)
-    }
+    best = max(best, minutes.count(day => (day.0 - start).abs() <= tolerance))
   }
 
   hours = measure(logs, FixedHoursRule { ..usual, tolerance_minutes: tolerance })
@@ -273,17 +281,33 @@ fn NearQuarter.clock(self) -> TimeOfDay? {
   TimeOfDay.of(minute / 60, minute % 60, @second)
 }
 
+// The dates lie on both sides of day 0, where a division could round the wrong way.
+fn logs_of(shifts: [(Drift, NearQuarter, NearQuarter)]) -> List<WorkLog> {
+  shifts.map(((day, start, end)) => {
+    WorkLog { date: Date.from_day_number(day), start: start.clock(), end: end.clock() }
+  })
+}
+
 test "shifts around noon and midnight, in any order, match the model" (
   shifts: List<(Drift, NearQuarter, NearQuarter)>,
   min_logged_days: Several,
   tolerance_minutes: Slack,
   min_percent: Percent,
 ) {
-  // The dates lie on both sides of day 0, where a division could round the wrong way.
-  logs = shifts.map(((day, start, end)) => {
-    WorkLog { date: Date.from_day_number(day), start: start.clock(), end: end.clock() }
-  })
-
+  logs = logs_of(shifts)
   rule = FixedHoursRule { min_logged_days, tolerance_minutes, min_percent }
   expect measure(logs, rule) == model.hours_kept(logs, rule)
+}
+
+test "ignoring the ends never makes the hours look freer" (
+  shifts: List<(Drift, NearQuarter, NearQuarter)>,
+  min_logged_days: Several,
+  tolerance_minutes: Slack,
+  min_percent: Percent,
+) {
+  logs = logs_of(shifts)
+  rule = FixedHoursRule { min_logged_days, tolerance_minutes, min_percent }
+  by_both_ends = model.hours_kept_at_both_ends(logs, rule).are_fixed(rule)
+  by_starts = measure(logs, rule).are_fixed(rule)
+  expect by_starts == true or by_starts == by_both_ends
 }

@@ -203,6 +203,15 @@ fn smallest_changes(against: [Factor], rules: Rules) -> List<Change> {
 }
 
 pub fn hours_kept(logs: [WorkLog], rule: FixedHoursRule) -> Hours {
+  hours_by(logs, rule, fitting_starts)
+}
+
+// This asks more than the rule does, so that a test can check that ignoring the ends frees nobody.
+pub fn hours_kept_at_both_ends(logs: [WorkLog], rule: FixedHoursRule) -> Hours {
+  hours_by(logs, rule, fitting_both_ends)
+}
+
+fn hours_by(logs: [WorkLog], rule: FixedHoursRule, hours_of: fn([Shift], Int) -> Hours) -> Hours {
   shifts = logs.filter_map(shift_of)
   by_date = hours_of(days_by_date(shifts), rule.tolerance_minutes)
   by_rest = hours_of(days_by_rest(shifts), rule.tolerance_minutes)
@@ -256,7 +265,21 @@ fn days_by_rest(shifts: [Shift]) -> List<Shift> {
   days
 }
 
-fn hours_of(days: [Shift], tolerance: Int) -> Hours {
+fn fitting_starts(days: [Shift], tolerance: Int) -> Hours {
+  // A best time of day can be moved later until some day's start only just fits.
+  var best: Size = 0
+  for time in days.map(day => day.start + tolerance) {
+    fits = days.count(day => {
+      min((day.start - time).floor_mod(1440), (time - day.start).floor_mod(1440)) <= tolerance
+    })
+
+    best = max(best, fits)
+  }
+
+  Hours { logged_days: days.size, regular_days: best }
+}
+
+fn fitting_both_ends(days: [Shift], tolerance: Int) -> Hours {
   // Each day is set beside a schedule on its own date, and on the dates before and after.
   placings = days.map(day => [-1, 0, 1].map(offset => {
     midnight = 1440 * (day.date.day_number() + offset)

@@ -27,8 +27,8 @@ pub data Rules {
 
 pub data ContinuityRule { min_days: Positive }
 
-// Hours are fixed if at least `min_percent` of the logged days start and end within the tolerance
-// of one schedule. With fewer than `min_logged_days`, the logs show nothing either way.
+// Hours are fixed if at least `min_percent` of the logged days start within the tolerance of one
+// time of day. With fewer than `min_logged_days`, the logs show nothing either way.
 pub data FixedHoursRule { min_logged_days: Positive, tolerance_minutes: Size, min_percent: Percent }
 
 // A freelancer is dependent if the company pays at least this share of their income.

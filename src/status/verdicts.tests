@@ -34,8 +34,8 @@ fn freelancer_with(is_long: Bool, facts: [Bool?; 5], paper: [Bool?; 5]) -> Freel
   if facts[0] is some(is_fixed) {
     freelancer.work_logs = List.filled_by(5, day => WorkLog {
       date: Date { year: 2026, month: 1, day: day + 5 },
-      start: TimeOfDay.of(9, 0, 0),
-      end: TimeOfDay.of(if is_fixed { 18 } else { 10 + 2 * day }, 0, 0),
+      start: TimeOfDay.of(if is_fixed { 9 } else { 7 + 2 * day }, 0, 0),
+      end: TimeOfDay.of(18, 0, 0),
     })
   }
 
