@@ -1,7 +1,7 @@
 import ./status/drawn { DrawnFreelancer, DrawnRules, LastDay }
-import ./status/records { Answers, Freelancer, Records, Terms, WorkLog }
+import ./status/records { Answers, Freelancer, Invoice, Records, Terms, WorkLog }
 import ./status/rules { Rules }
-import ./status/samples { contract, date, demo_rules, shift }
+import ./status/samples { contract, date, demo_rules, invoice, rules_json, shift }
 
 // Returns the rows of one section, with single spaces between their words.
 fn rows_under(title: Text, printed: Text) -> List<Text> {
@@ -119,4 +119,79 @@ test "starts agree if they're within the tolerance of one time" {
     == "employment 4 of 5 days started at about the same time"
   expect row_for(:fixed_hours, report_on(in_march(["08:30", "09:31", "09:00", "09:00", "14:00"])))
     == "independence 3 of 5 days started at about the same time"
+}
+
+const erratic = ["07:00", "09:00", "11:00", "13:00", "15:00"]
+
+// Five starts, and then logs with no times from 7 March.
+fn partly_timed(starts: [Str; 5], until: Text, terms: Terms = Terms {}) -> Freelancer {
+  var freelancer = in_march(starts, terms)
+  for day in date("2026-03-07").through(date(until)) {
+    freelancer.work_logs.push(WorkLog { date: day })
+  }
+
+  freelancer
+}
+
+test "erratic days show free hours only if half of the logged dates have times" {
+  half = report_on(partly_timed(erratic, "2026-03-11"))
+  expect row_for(:fixed_hours, half) == "independence 1 of 5 days started at about the same time"
+  expect half.lines()[1].starts_with("  Band: BORDERLINE")
+
+  less = report_on(partly_timed(erratic, "2026-03-12"))
+  expect row_for(:fixed_hours, less) == "unknown times on 5 of 11 logged dates, too few to tell"
+  expect less.lines()[1].starts_with("  Band: EMPLOYEE for now")
+}
+
+test "thin evidence of fixed hours stands" {
+  expect row_for(:fixed_hours, report_on(partly_timed(["09:00"; 5], "2026-03-12")))
+    == "employment 5 of 5 days started at about the same time"
+}
+
+test "thin evidence contradicts no term" {
+  printed = report_on(partly_timed(erratic, "2026-03-12", Terms { fixed_hours: true }))
+  expect row_for(:fixed_hours, printed)
+    == "employment by contract; times on 5 of 11 logged dates, too few to tell"
+  expect printed.contains("  Contradictions: none\n")
+}
+
+test "the lawyer sets how much the evidence has to cover" {
+  (percent, expected) = each((45, "independence "), (46, "unknown "))
+  source = rules_json.replace(`"tests"`, `"min_coverage_percent": ` + "{percent}, " + `"tests"`)
+  printed = report_on(partly_timed(erratic, "2026-03-12"), Rules.from_json(source))
+  expect row_for(:fixed_hours, printed).starts_with(expected)
+}
+
+fn dependence_with(take invoices: List<Invoice>) -> Text {
+  freelancer = Freelancer {
+    id: "F1",
+    name: "An",
+    contracts: [contract("A", "2026-01-01", "2026-12-31")],
+    invoices,
+    other_income: [invoice("2026-01-01", "2026-12-31", 730_000_000)],
+  }
+
+  row_for(:financial_dependence, report_on(freelancer))
+}
+
+test "invoices show independence only if they cover half of the days" {
+  expect dependence_with([invoice("2026-01-01", "2026-07-02", 100_000_000)])
+    == "independence 21% of 466,000,000 dong came from the company"
+  expect dependence_with([invoice("2026-01-01", "2026-07-01", 100_000_000)])
+    == "unknown more than 0 dong invoiced for 182 of 365 days, too few to tell"
+}
+
+test "one day, an invoice of 0 dong or the same months twice don't clear a year" {
+  spring = invoice("2026-01-01", "2026-04-30", 10_000_000)
+  expect dependence_with([invoice("2026-01-01", "2026-01-01", 1_000_000)])
+    == "unknown more than 0 dong invoiced for 1 of 365 days, too few to tell"
+  expect dependence_with([invoice("2026-01-01", "2026-12-31", 0)])
+    == "unknown more than 0 dong invoiced for 0 of 365 days, too few to tell"
+  expect dependence_with([spring, spring])
+    == "unknown more than 0 dong invoiced for 120 of 365 days, too few to tell"
+}
+
+test "thin evidence of dependence stands" {
+  expect dependence_with([invoice("2026-01-01", "2026-01-01", 6_000_000)])
+    == "employment 75% of 8,000,000 dong came from the company"
 }
