@@ -44,6 +44,15 @@ test "bad input is named, and no report is printed" with scenarios {
   })
 }
 
+test "a coverage that isn't a whole number from 1 to 100 is refused" with scenarios {
+  (percent, wanted) = each(("0", "1 to 100"), ("101", "1 to 100"), ("50.5", "a whole number"))
+  with_demo(() => {
+    write_file("rules", samples.rules_with_coverage(percent))
+    expect run_command("rules records")
+      == refused(`rules: "min_coverage_percent": must be ` + wanted)
+  })
+}
+
 test "misdated evidence is refused, with its date" with scenarios {
   with_demo(() => {
     write_file("records", records_json.replace("2026-10-05", "2027-10-05"))

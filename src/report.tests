@@ -1,7 +1,7 @@
 import ./status/drawn { DrawnFreelancer, DrawnRules, LastDay }
 import ./status/records { Answers, Freelancer, Invoice, Records, Terms, WorkLog }
 import ./status/rules { Rules }
-import ./status/samples { contract, date, demo_rules, invoice, rules_json, shift }
+import ./status/samples { contract, date, demo_rules, invoice, shift }
 
 // Returns the rows of one section, with single spaces between their words.
 fn rows_under(title: Text, printed: Text) -> List<Text> {
@@ -156,9 +156,9 @@ test "thin evidence contradicts no term" {
 }
 
 test "the lawyer sets how much the evidence has to cover" {
-  (percent, expected) = each((45, "independence "), (46, "unknown "))
-  source = rules_json.replace(`"tests"`, `"min_coverage_percent": ` + "{percent}, " + `"tests"`)
-  printed = report_on(partly_timed(erratic, "2026-03-12"), Rules.from_json(source))
+  (percent, expected) = each(("45", "independence "), ("46", "unknown "))
+  supplied = Rules.from_json(samples.rules_with_coverage(percent))
+  printed = report_on(partly_timed(erratic, "2026-03-12"), supplied)
   expect row_for(:fixed_hours, printed).starts_with(expected)
 }
 

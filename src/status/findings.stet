@@ -1,6 +1,7 @@
 // Sets what the contracts say of a factor beside what really happened, and decides which stands.
 pub module
 
+import ./coverage
 import ./engagements { Engagement }
 import ./factors { Factor }
 import ./hours { Hours }
@@ -40,6 +41,16 @@ pub fn Practice.of(engagement: Engagement, rules: Rules) -> Practice {
   claim result.shows(:financial_dependence, rules)
     == income.measure(engagement.invoices, engagement.other_income, engagement.span)
       ?.is_dependent(rules.financial_dependence)
+
+  // Evidence that covers less than the lawyer's share never shows independence.
+  claim if result.shows(:fixed_hours, rules) == false {
+    100 * coverage.timed_dates(engagement)
+      >= rules.min_coverage_percent * coverage.logged_dates(engagement)
+  }
+
+  claim if result.shows(:financial_dependence, rules) == false {
+    100 * coverage.paid_days(engagement) >= rules.min_coverage_percent * engagement.engaged_days
+  }
 
   // The figures that are shown are the ones that were judged.
   claim result.hours == hours.measure(engagement.work_logs, rules.fixed_hours)

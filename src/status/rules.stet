@@ -19,6 +19,8 @@ pub type Weight = u32
 pub data Rules {
   // Renewals with fewer free days than this between them are one engagement.
   renewal_gap_days: Size,
+  // Logs or invoices that cover less of an engagement than this can't show independence.
+  min_coverage_percent: Percent = 50,
   continuity: ContinuityRule,
   fixed_hours: FixedHoursRule,
   financial_dependence: DependenceRule,

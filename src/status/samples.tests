@@ -8,6 +8,10 @@ pub const records_json: Str = embed "../../demo/records.json"
 
 pub fn demo_rules() -> Rules { Rules.from_json(rules_json) }
 
+pub fn rules_with_coverage(percent: Str) -> Text {
+  rules_json.replace(`"tests"`, "\"min_coverage_percent\": {percent}, \"tests\"")
+}
+
 pub fn demo_records() -> Records { Records.from_json(records_json) }
 
 pub fn date(text: Text) -> Date { Date.parse(text) else panic("that's a date") }
