@@ -1,5 +1,10 @@
 # Notes
 
+## Open questions about the spec
+- **Should the days of a 0-dong invoice count in the company's share?** They don't count as covered,
+  but other income on them is still compared. So where paid invoices cover enough, adding one of 0
+  dong for the remaining days can turn dependence into independence. We could leave those days out.
+
 ## Rules that must always hold
 1. What really happened outranks any contract term that contradicts it, and the contradiction is
    reported.
@@ -11,6 +16,7 @@
 5. The band is the most serious one that any of the lawyer's tests gives.
 6. Making a suggested change really reaches the band that it promises, and no part of it is needless.
 7. Overtime isn't freedom. Days that start together fit one schedule, whenever they end.
+8. Evidence that covers less than the lawyer's share never shows independence.
 
 ## Other rules
 - A contract alone can't show independence. A term that points to employment stands until practice
@@ -34,9 +40,10 @@
   hours. So a late evening and the next morning can be one day.
 - A working day runs from its first start to its last end, to the minute. A shift that ends before
   it starts runs past midnight. A log that starts and ends in the same minute counts as having no
-  times, so its date is engaged but shows nothing about the hours.
+  times, so its date is engaged, and counts against the coverage unless another log gives it times.
 - Starts agree across midnight too, so 23:55 and 00:05 are ten minutes apart.
-- With too few working days, the hours are unknown, however many dates they touch.
+- With too few working days, the hours are unknown, however many dates they touch, and that's the
+  reason that's given whatever the coverage.
 - Hours that look free are judged again with each date as one day, so that split shifts are fixed.
 - An invoice or other income is spread evenly over its days. A part is rounded to the dong, up for
   the company and down for other clients, so that rounding never shows independence.

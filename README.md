@@ -31,11 +31,19 @@ Only evidence of practice can show independence. Without any, a factor is `unkno
 contract admits it. **Unknown factors count toward employment,** and the report also gives the band
 without them. A factor that a contract admits counts in both bands, until practice shows otherwise.
 
+Logs or invoices that cover less than `min_coverage_percent` of an engagement can't show
+independence. They then show nothing and contradict no term, and the report gives both counts.
+Evidence that points to employment stands, however little it covers.
+- For fixed hours, coverage is the dates that have a log with times, out of those that have any log.
+- For dependence, it's the days that an invoice of more than 0 dong covers, out of the days that
+  continuity counts.
+
 ## The input
 Both files are JSON. Unknown names are refused, and every period includes both of its ends.
 
 **Rules** ([demo/rules.json](demo/rules.json)) have `renewal_gap_days`, the thresholds above, and
-`tests`. The most serious band that any test gives is the engagement's.
+`tests`. `min_coverage_percent` is a whole number from 1 to 100, and is 50 if it's left out. The most
+serious band that any test gives is the engagement's.
 - A test of kind `all` gives `employee` if all of its `conditions` hold, or `borderline` if it says
   `"band": "borderline"`.
 - A `weighted` test adds up the whole-number `weights` of the factors that hold, and compares them
@@ -73,7 +81,8 @@ fn main() {
 
 `Rules` and `Records` are plain values, so you can also build them in code. `--json` prints the same
 assessments, whose fields are in [status.stet](src/status/status.stet) and
-[verdicts.stet](src/status/verdicts.stet). Totals of dong are in quotes there.
+[verdicts.stet](src/status/verdicts.stet). Totals of dong are in quotes there. Where evidence covers
+too little, the verdict's `practice` has `thin_hours` or `thin_income`, with `covered_days` and `out_of`.
 
 ## What's proved
 These hold for any rules and records that are given to `assess`, whenever it returns or refuses them.
@@ -86,6 +95,9 @@ These hold for any rules and records that are given to `assess`, whenever it ret
   no other day counts.
 - **Practice outranks paper.** Where practice shows whether a factor held, that decides it, whatever
   any contract says. Nothing else can make a factor point to independence.
+- **Coverage.** Logs or invoices that cover less than the lawyer's share never show independence, and
+  both counts are kept as the reason. No day counts twice, and exactly the share is enough. Coverage
+  changes no other finding.
 - **Contradictions.** Each term that practice contradicts is listed, in whichever renewal it stands,
   and so is the number of days worked outside any contract. Nothing else is listed.
 - **Silence never helps.** A question shows independence just when somebody answered no about that
@@ -99,7 +111,7 @@ These hold for any rules and records that are given to `assess`, whenever it ret
   out of it. If any set of factors would lower the band, a part of it that reaches the same band is
   suggested. So there's always a way to `contractor`.
 - **Thresholds.** Continuity, fixed hours and dependence each begin exactly at the lawyer's number,
-  going by the days and dong that are shown. Counting the hours' days and apportioning the dong are
+  going by the days and dong that are shown. Counting the working days and apportioning the dong are
   only tested. Hours are unknown if too few logs have two different times, and so is dependence if no
   other income is declared for an invoiced day. Neither total of income is more than was billed, and
   the company's is all of it unless an invoice runs past the engagement.

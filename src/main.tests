@@ -88,3 +88,20 @@ test "the JSON holds all that the library found" with scenarios {
     expect verdict.at("changes").item(0).at("factors").item(1).text() == "supervision"
   })
 }
+
+test "the JSON has both counts of evidence that covers too little" with scenarios {
+  with_demo(() => {
+    write_file("rules", samples.rules_with_coverage("100"))
+    write_file(
+      "records",
+      records_json
+        .replace("2026-10-05", "2026-01-05")
+        .replace(`"2026-02-27", "dong"`, `"2026-02-26", "dong"`),
+    )
+    document = json.parse(run_command("--json rules records").stdout)
+    practice = document.root().item(1).at("verdict").at("practice")
+    (name, covered_days, out_of) = each(("thin_hours", 5, 6), ("thin_income", 53, 54))
+    expect practice.at(name).at("covered_days").int() == covered_days
+    expect practice.at(name).at("out_of").int() == out_of
+  })
+}

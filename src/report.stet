@@ -56,11 +56,20 @@ fn evidence(finding: Finding, practice: Practice) -> Text {
   match finding.factor {
     :continuity => practice.engaged_days.with_noun("day", "days")
     :fixed_hours => {
+      if practice.thin_hours is some(thin) {
+        return "times on {thin.covered_days} of {thin.out_of} logged dates, too few to tell"
+      }
+
       days = practice.hours.logged_days.with_noun("day", "days")
       if finding.in_practice is none { return "hours logged on {days}, too few to tell" }
       "{practice.hours.regular_days} of {days} started at about the same time"
     }
     :financial_dependence => {
+      if practice.thin_income is some(thin) {
+        days = thin.out_of.with_noun("day", "days")
+        return "more than 0 dong invoiced for {thin.covered_days} of {days}, too few to tell"
+      }
+
       income = practice.income else return "needs invoices, and other income for the same days"
       percent = income.from_company * 100 / income.total()
       "{percent}% of {income.total().text().with_commas()} dong came from the company"

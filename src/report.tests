@@ -143,6 +143,15 @@ test "erratic days show free hours only if half of the logged dates have times" 
   expect less.lines()[1].starts_with("  Band: EMPLOYEE for now")
 }
 
+test "a date counts once however many logs it has, and equal times count as none" {
+  var freelancer = partly_timed(erratic, "2026-03-11")
+  freelancer.work_logs.append(copy freelancer.work_logs)
+  freelancer.work_logs.push(WorkLog { date: date("2026-03-02") })
+  freelancer.work_logs.push(shift("2026-03-12", "09:00:00", "09:00:30"))
+  expect row_for(:fixed_hours, report_on(freelancer))
+    == "unknown times on 5 of 11 logged dates, too few to tell"
+}
+
 test "thin evidence of fixed hours stands" {
   expect row_for(:fixed_hours, report_on(partly_timed(["09:00"; 5], "2026-03-12")))
     == "employment 5 of 5 days started at about the same time"

@@ -91,6 +91,7 @@ pub type DrawnTest =
 
 pub data DrawnRules {
   gap: Few,
+  coverage: OneToFour,
   min_days: OneToFour,
   min_logged_days: OneToFour,
   tolerance: Few,
@@ -102,6 +103,7 @@ pub data DrawnRules {
 pub fn DrawnRules.rules(self) -> Rules {
   Rules {
     renewal_gap_days: @gap,
+    min_coverage_percent: 25 * @coverage,
     continuity: ContinuityRule { min_days: 2 * @min_days },
     fixed_hours: FixedHoursRule {
       min_logged_days: @min_logged_days,

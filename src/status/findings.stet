@@ -1,7 +1,7 @@
 // Sets what the contracts say of a factor beside what really happened, and decides which stands.
 pub module
 
-import ./coverage
+import ./coverage { Coverage }
 import ./engagements { Engagement }
 import ./factors { Factor }
 import ./hours { Hours }
@@ -23,6 +23,9 @@ pub data Practice {
   engaged_days: Int,
   hours: Hours,
   income: Income?,
+  // Each is set only if that evidence would have shown independence, but covers too little.
+  thin_hours: Coverage?,
+  thin_income: Coverage?,
   supervision: Replies,
   company_equipment: Replies,
   personal_service: Replies,
@@ -36,11 +39,22 @@ pub fn Practice.of(engagement: Engagement, rules: Rules) -> Practice {
   // thresholds.
   claim result.engaged_days == engagement.engaged_days
   claim result.shows(:continuity, rules) == (engagement.engaged_days >= rules.continuity.min_days)
-  claim result.shows(:fixed_hours, rules)
-    == hours.measure(engagement.work_logs, rules.fixed_hours).are_fixed(rules.fixed_hours)
-  claim result.shows(:financial_dependence, rules)
-    == income.measure(engagement.invoices, engagement.other_income, engagement.span)
-      ?.is_dependent(rules.financial_dependence)
+  claim heeds_coverage(
+    result.shows(:fixed_hours, rules),
+    result.thin_hours,
+    measured: result.hours.are_fixed(rules.fixed_hours),
+    covered: coverage.timed_dates(engagement),
+    out_of: coverage.logged_dates(engagement),
+    rules: rules,
+  )
+  claim heeds_coverage(
+    result.shows(:financial_dependence, rules),
+    result.thin_income,
+    measured: result.income?.is_dependent(rules.financial_dependence),
+    covered: coverage.paid_days(engagement),
+    out_of: engagement.engaged_days,
+    rules: rules,
+  )
 
   // Evidence that covers less than the lawyer's share never shows independence.
   claim if result.shows(:fixed_hours, rules) == false {
@@ -70,13 +84,44 @@ pub fn Practice.of(engagement: Engagement, rules: Rules) -> Practice {
     given => given.personal_service,
   )
 
+  kept = hours.measure(engagement.work_logs, rules.fixed_hours)
+  earned = income.measure(engagement.invoices, engagement.other_income, engagement.span)
   Practice {
     engaged_days: engagement.engaged_days,
-    hours: hours.measure(engagement.work_logs, rules.fixed_hours),
-    income: income.measure(engagement.invoices, engagement.other_income, engagement.span),
+    hours: kept,
+    income: earned,
+    thin_hours: if kept.are_fixed(rules.fixed_hours) == false {
+      coverage.of_logs(engagement).if_below(rules.min_coverage_percent)
+    } else {
+      none
+    },
+    thin_income: if earned?.is_dependent(rules.financial_dependence) == false {
+      coverage.of_invoices(engagement).if_below(rules.min_coverage_percent)
+    } else {
+      none
+    },
     supervision: replies(engagement.answers, given => given.supervision),
     company_equipment: replies(engagement.answers, given => given.company_equipment),
     personal_service: replies(engagement.answers, given => given.personal_service),
+  }
+}
+
+// What was measured stands, unless it's independence from too few days. Then both counts are kept.
+spec fn heeds_coverage(
+  shown: Bool?,
+  thin: Coverage?,
+  measured: Bool?,
+  covered: Int,
+  out_of: Int,
+  rules: Rules,
+) -> Bool {
+  if measured == false and 100 * covered < rules.min_coverage_percent * out_of {
+    shown is none
+      and thin is some(counts)
+      and counts.covered_days == covered
+      and counts.out_of == out_of
+  } else {
+    shown == measured and thin is none
   }
 }
 
@@ -101,7 +146,9 @@ pub fn Replies.answer(self) -> Bool? {
 pub fn Practice.shows(self, factor: Factor, rules: Rules) -> Bool? {
   match factor {
     :continuity => @engaged_days >= rules.continuity.min_days
+    :fixed_hours if @thin_hours is not none => none
     :fixed_hours => @hours.are_fixed(rules.fixed_hours)
+    :financial_dependence if @thin_income is not none => none
     :financial_dependence => @income?.is_dependent(rules.financial_dependence)
     :supervision => @supervision.answer()
     :company_equipment => @company_equipment.answer()

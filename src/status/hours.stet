@@ -42,6 +42,8 @@ pub fn measure(logs: [WorkLog], rule: FixedHoursRule) -> Hours {
   tally(working_days(shifts, is_same_date), rule.tolerance_minutes)
 }
 
+pub fn has_times(log: WorkLog) -> Bool { shift_of(log) is not none }
+
 // Equal times are what a timesheet has for a day off or a missed clock-out, so they show no hours.
 fn shift_of(log: WorkLog) -> Stint? {
   (clock_in, clock_out) = (minute_of(try log.start), minute_of(try log.end))

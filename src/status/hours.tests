@@ -226,7 +226,7 @@ test "however erratic they are, too few working days show nothing" (
   expect measure(logs, rule).are_fixed(rule) is none
 }
 
-test "logs with no hours in them make no difference" (
+test "logs with no hours in them make no difference to the working days" (
   logs: List<WorkLog>,
   blanks: List<(Date, TimeOfDay?)>,
 ) {

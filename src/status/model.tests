@@ -2,6 +2,7 @@
 // calendar a day at a time. It must share only the library's types, and none of its functions.
 import time { Date }
 import ./changes { Change }
+import ./coverage { Coverage }
 import ./factors { Factor }
 import ./findings { Finding, Practice, Replies }
 import ./hours { Hours }
@@ -56,14 +57,24 @@ fn runs_on(contract: Contract, day: Date) -> Bool {
 }
 
 fn verdict_on(own: Freelancer, days: [Date], rules: Rules) -> Verdict {
-  practice = Practice {
+  var practice = Practice {
     engaged_days: days.size,
     hours: hours_kept(own.work_logs, rules.fixed_hours),
     income: income_on(days, own.invoices, own.other_income),
+    thin_hours: none,
+    thin_income: none,
     supervision: replies_to(own.answers, given => given.supervision),
     company_equipment: replies_to(own.answers, given => given.company_equipment),
     personal_service: replies_to(own.answers, given => given.personal_service),
   }
+
+  measured = facts(practice, rules)
+  logged = days.filter(day => own.work_logs.any(log => log.date == day))
+  timed =
+    logged.count(day => own.work_logs.any(log => log.date == day and shift_of(log) is not none))
+  paid = days.count(day => own.invoices.any(invoice => invoice.dong > 0 and bills(invoice, day)))
+  if measured[1] == false { practice.thin_hours = too_few(timed, logged.size, rules) }
+  if measured[2] == false { practice.thin_income = too_few(paid, days.size, rules) }
 
   var found = List<Finding>(), contradictions = List<Contradiction>()
   uncontracted = days.count(day => not own.contracts.any(contract => runs_on(contract, day)))
@@ -107,6 +118,11 @@ fn verdict_on(own: Freelancer, days: [Date], rules: Rules) -> Verdict {
   }
 }
 
+fn too_few(covered_days: Int, out_of: Int, rules: Rules) -> Coverage? {
+  needed = (out_of * rules.min_coverage_percent).ceil_div(100)
+  if covered_days >= needed { none } else { Coverage { covered_days, out_of } }
+}
+
 fn replies_to(answers: [Answers], question: fn(Answers) -> Bool?) -> Replies {
   var replies = Replies { yes: [], no: [] }
   for given in answers {
@@ -128,6 +144,9 @@ fn facts(practice: Practice, rules: Rules) -> List<Bool?> {
     percent = 100 * earned.from_company / (earned.from_company + earned.from_others)
     all[2] = percent >= rules.financial_dependence.min_percent
   }
+
+  if practice.thin_hours is not none { all[1] = none }
+  if practice.thin_income is not none { all[2] = none }
 
   for replies in [practice.supervision, practice.company_equipment, practice.personal_service] {
     all.push(if replies.yes.size + replies.no.size == 0 { none } else { replies.yes.size > 0 })

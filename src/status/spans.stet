@@ -107,6 +107,14 @@ pub fn count_days(spans: [Span], period: Span) -> Int {
   count
 }
 
+pub proof fn counts_days_where(spans: [Span], from: Int, to: Int, wanted: fn(Int) -> Bool) {
+  require every day: Int { covers(spans, day) == wanted(day) }
+  decreases to - from
+  claim days_covered(spans, from, to) == range_list(from, to).count(wanted)
+
+  if from < to { counts_days_where(spans, from, to - 1, wanted) }
+}
+
 proof fn free_stretch(spans: [Span], start: Int, from: Int, to: Int) {
   require start <= from <= to
   require from == to or every span in spans { span.last < from or to <= span.first }

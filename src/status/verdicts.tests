@@ -13,13 +13,12 @@ fn freelancer_with(is_long: Bool, facts: [Bool?; 5], paper: [Bool?; 5]) -> Freel
     personal_service: paper[4],
   }
 
+  last_day: Text = if is_long { "2026-12-31" } else { "2026-01-31" }
   var freelancer = Freelancer {
     id: "F1",
     name: "An",
-    contracts: [
-      contract("A", "2026-01-01", if is_long { "2026-12-31" } else { "2026-01-31" }, terms),
-    ],
-    invoices: [invoice("2026-01-01", "2026-01-31", 75)],
+    contracts: [contract("A", "2026-01-01", last_day, terms)],
+    invoices: [invoice("2026-01-01", last_day, 75)],
     answers: [
       Answers {
         by: "Lead",
