@@ -204,3 +204,34 @@ test "thin evidence of dependence stands" {
   expect dependence_with([invoice("2026-01-01", "2026-01-01", 6_000_000)])
     == "employment 75% of 8,000,000 dong came from the company"
 }
+
+// B is the renewal for 2026, and admits supervision.
+fn report_with_a_no(about: Text, first_terms: Terms = Terms {}) -> Text {
+  report_on(Freelancer {
+    id: "F1",
+    name: "An",
+    contracts: [
+      contract("A", "2024-01-01", "2025-12-31", first_terms),
+      contract("B", "2026-01-01", "2026-12-31", Terms { supervision: true }),
+    ],
+    answers: [Answers { by: "Lead", about: date(about), supervision: false }],
+  })
+}
+
+test "an old no doesn't cancel a later admission" {
+  printed = report_with_a_no(each("2024-06-01", "2025-12-31"))
+  expect row_for(:supervision, printed)
+    == "employment by contract; no from Lead, about the time before the contract of 2026-01-01"
+  expect printed.contains("  Contradictions: none\n")
+  expect rows_under("Tests", printed)[1] == "Overall picture employee 12 of 12"
+}
+
+test "a no about the first admission's start, or a later day, counts for the whole engagement" {
+  on_the_day = report_with_a_no("2026-01-01")
+  expect row_for(:supervision, on_the_day) == "independence no from Lead"
+  expect rows_under("Contradictions", on_the_day) == ["supervision yes in B, but no in practice"]
+
+  both_admit = report_with_a_no("2024-06-01", Terms { supervision: true })
+  expect row_for(:supervision, both_admit) == "independence no from Lead"
+  expect rows_under("Contradictions", both_admit) == ["supervision yes in A, B, but no in practice"]
+}
