@@ -1,6 +1,7 @@
 // Sets what the contracts say of a factor beside what really happened, and decides which stands.
 pub module
 
+import time { Date }
 import ./coverage { Coverage }
 import ./engagements { Engagement }
 import ./factors { Factor }
@@ -71,16 +72,24 @@ pub fn Practice.of(engagement: Engagement, rules: Rules) -> Practice {
   claim result.income
     == income.measure(engagement.invoices, engagement.other_income, engagement.span)
 
-  // A question is answered no only if somebody said no, and nobody said yes.
-  claim sums_up(result.shows(:supervision, rules), engagement.answers, given => given.supervision)
+  // A question is answered no only if nobody said yes, and somebody said no about a day that isn't
+  // before the first contract to admit the factor.
+  claim sums_up(
+    result.shows(:supervision, rules),
+    engagement,
+    :supervision,
+    given => given.supervision,
+  )
   claim sums_up(
     result.shows(:company_equipment, rules),
-    engagement.answers,
+    engagement,
+    :company_equipment,
     given => given.company_equipment,
   )
   claim sums_up(
     result.shows(:personal_service, rules),
-    engagement.answers,
+    engagement,
+    :personal_service,
     given => given.personal_service,
   )
 
@@ -125,9 +134,25 @@ spec fn heeds_coverage(
   }
 }
 
-spec fn sums_up(shown: Bool?, answers: [Answers], question: fn(Answers) -> Bool?) -> Bool {
-  if any given in answers { question(given) == true } { return shown == true }
-  if any given in answers { question(given) == false } { shown == false } else { shown is none }
+spec fn sums_up(
+  shown: Bool?,
+  engagement: Engagement,
+  factor: Factor,
+  question: fn(Answers) -> Bool?,
+) -> Bool {
+  if any given in engagement.answers { question(given) == true } { return shown == true }
+  is_denied = any given in engagement.answers {
+    question(given) == false and not is_before_admission(given.about, engagement.contracts, factor)
+  }
+
+  if is_denied { shown == false } else { shown is none }
+}
+
+// Some contract admits the factor, and none that does had begun by `day`.
+pub spec fn is_before_admission(day: Date, contracts: [Contract], factor: Factor) -> Bool {
+  contracts.any(contract => contract.terms.say(factor) == true) and every contract in contracts {
+    if contract.terms.say(factor) == true { day < contract.from }
+  }
 }
 
 fn replies(answers: [Answers], question: pure fn(Answers) -> Bool?) -> Replies {

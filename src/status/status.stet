@@ -9,7 +9,7 @@ import unicode
 import ./engagements { Engagement }
 import ./factors { Factor }
 import ./findings { Practice }
-import ./records { Answers, Freelancer, Records }
+import ./records { Answers, Contract, Freelancer, Records }
 import ./rules { Rules }
 import ./verdicts { Verdict }
 
@@ -65,7 +65,8 @@ pub fn assess(records: Records, rules: Rules) -> List<Assessment> fails Refusal 
     every one in records.freelancers { covers_answers(result, one) }
   }
 
-  // A question shows independence only if someone said no within those dates, and nobody said yes.
+  // A question shows independence only if nobody said yes within those dates, and someone said no
+  // about a day that isn't before the first contract to admit the factor.
   claim if succeeds {
     every assessed in result {
       any one in records.freelancers { assessed.heeds_answers(one) }
@@ -140,16 +141,18 @@ spec fn covers_answers(assessments: [Assessment], freelancer: Freelancer) -> Boo
 spec fn Assessment.heeds_answers(self, freelancer: Freelancer) -> Bool {
   opaque
   answers = freelancer.answers.filter(given => @includes(given.about))
-  @freelancer == freelancer.id and follows_answers(@verdict, answers)
+  contracts = freelancer.contracts.filter(contract => @includes(contract.from))
+  @freelancer == freelancer.id and follows_answers(@verdict, answers, contracts)
 }
 
-spec fn follows_answers(verdict: Verdict, answers: [Answers]) -> Bool {
+spec fn follows_answers(verdict: Verdict, answers: [Answers], contracts: [Contract]) -> Bool {
   opaque
-  shows_independence(verdict, :supervision) == is_denied(answers, given => given.supervision)
+  shows_independence(verdict, :supervision)
+      == is_denied(:supervision, answers, contracts, given => given.supervision)
     and shows_independence(verdict, :company_equipment)
-      == is_denied(answers, given => given.company_equipment)
+      == is_denied(:company_equipment, answers, contracts, given => given.company_equipment)
     and shows_independence(verdict, :personal_service)
-      == is_denied(answers, given => given.personal_service)
+      == is_denied(:personal_service, answers, contracts, given => given.personal_service)
 }
 
 spec fn shows_independence(verdict: Verdict, factor: Factor) -> Bool {
@@ -158,9 +161,16 @@ spec fn shows_independence(verdict: Verdict, factor: Factor) -> Bool {
   }
 }
 
-spec fn is_denied(answers: [Answers], question: fn(Answers) -> Bool?) -> Bool {
-  answers.any(given => question(given) == false)
-    and not answers.any(given => question(given) == true)
+spec fn is_denied(
+  factor: Factor,
+  answers: [Answers],
+  contracts: [Contract],
+  question: fn(Answers) -> Bool?,
+) -> Bool {
+  answers.any(
+    given => question(given) == false
+      and not findings.is_before_admission(given.about, contracts, factor)
+  ) and not answers.any(given => question(given) == true)
 }
 
 fn assess_engagements(

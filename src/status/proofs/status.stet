@@ -14,13 +14,20 @@ proof fn own_answers_are_heeded(
   require assessed.verdict == verdicts.judge(engagement, rules)
   claim assessed.heeds_answers(freelancer)
 
-  // The assessment's dates pick out the same answers as the engagement's days did.
+  // The assessment's dates pick out the same records as the engagement's days did.
   filter_same(
     freelancer.answers,
     given => engagement.includes(given.about),
     given => assessed.includes(given.about),
   )
   prove engagement.answers == freelancer.answers.filter(given => assessed.includes(given.about))
+  filter_same(
+    freelancer.contracts,
+    contract => engagement.includes(contract.from),
+    contract => assessed.includes(contract.from),
+  )
+  prove engagement.contracts
+    == freelancer.contracts.filter(contract => assessed.includes(contract.from))
 
   verdict = assessed.verdict
   prove every factor: Factor {
@@ -30,5 +37,5 @@ proof fn own_answers_are_heeded(
     prove verdict.findings[Int(factor)].factor == factor
   }
 
-  prove follows_answers(verdict, engagement.answers)
+  prove follows_answers(verdict, engagement.answers, engagement.contracts)
 }
