@@ -17,6 +17,7 @@
 6. Making a suggested change really reaches the band that it promises, and no part of it is needless.
 7. Overtime isn't freedom. Days that start together fit one schedule, whenever they end.
 8. Evidence that covers less than the lawyer's share never shows independence.
+9. A no about a day before the first contract that admits a factor never cancels that admission.
 
 ## Other rules
 - A contract alone can't show independence. A term that points to employment stands until practice
@@ -24,8 +25,8 @@
 - Unknown factors count toward employment, so a new freelancer with a thin file can show as an
   employee.
 - When people disagree, a yes beats a no. Both are shown.
-- An engagement is judged as a whole. Old practice weighs as much as recent, an answer covers every
-  renewal, and each contract's terms are compared with the whole engagement's practice.
+- An engagement is judged as a whole. Old practice weighs as much as recent, an answer that counts
+  covers every renewal, and each contract's terms are compared with the whole engagement's practice.
 - The free days between two renewals don't count toward continuity.
 - A break is the number of free days between two periods, so back-to-back contracts are 0 apart.
 - Any `renewal_gap_days` is accepted. Under 3, work that's only logged becomes a new engagement after

@@ -38,6 +38,11 @@ Evidence that points to employment stands, however little it covers.
 - For dependence, it's the days that an invoice of more than 0 dong covers, out of the days that
   continuity counts.
 
+**In an answer's `about`, give the latest day of the engagement that the answer is true of.** If nobody
+says yes, and every no is about a day before the first contract that admits the factor, those answers
+aren't evidence, and the factor is employment by contract. One no about that contract's start, or a
+later day, counts for the whole engagement.
+
 ## The input
 Both files are JSON. Unknown names are refused, and every period includes both of its ends.
 
@@ -58,7 +63,7 @@ serious band that any test gives is the engagement's.
 | `invoices` to the company | `from` and `to`, which are the days of the work, and `dong` | |
 | `other_income` from other clients | the same, where 0 dong declares that there was none | |
 | `work_logs` | `date` | `start` and `end`, such as `"09:00"`. Midnight is `"00:00"`, and equal times count as none |
-| `answers` | `by`, and `about`, which is any day of the engagement | true or false for `supervision`, `company_equipment` and `personal_service` |
+| `answers` | `by`, and `about`, which is the latest day of the engagement that they're true of | true or false for `supervision`, `company_equipment` and `personal_service` |
 
 ## The library
 It's in src/status, and reaches no files or network by itself. Add it to your project with
@@ -83,6 +88,7 @@ fn main() {
 assessments, whose fields are in [status.stet](src/status/status.stet) and
 [verdicts.stet](src/status/verdicts.stet). Totals of dong are in quotes there. Where evidence covers
 too little, the verdict's `practice` has `thin_hours` or `thin_income`, with `covered_days` and `out_of`.
+Where the noes came before an admission, that question has `before_contract`, the contract's start.
 
 ## What's proved
 These hold for any rules and records that are given to `assess`, whenever it returns or refuses them.
@@ -100,9 +106,10 @@ These hold for any rules and records that are given to `assess`, whenever it ret
   changes no other finding.
 - **Contradictions.** Each term that practice contradicts is listed, in whichever renewal it stands,
   and so is the number of days worked outside any contract. Nothing else is listed.
-- **Silence never helps.** A question shows independence just when somebody answered no about that
-  engagement and nobody answered yes. Whatever the truth about the unknown factors, it wouldn't give
-  a more serious band than the one that was given.
+- **Silence never helps.** A question shows independence just when nobody answered yes about that
+  engagement, and somebody answered no about a day that isn't before its first contract to admit the
+  factor. Whatever the truth about the unknown factors, it wouldn't give a more serious band than the
+  one that was given.
 - **The band** is the most serious that any test gives. An `all` test needs every condition. A
   weighted test adds each factor's own weight once, and gives the band whose mark that reaches. The
   band that's shown for each test comes from the same factors. The band without the unknown factors
@@ -123,8 +130,8 @@ These hold for any rules and records that are given to `assess`, whenever it ret
 - The exact part of other income, or of an unfinished invoice, that falls on the invoiced days, and
   that rounding it never lowers the company's share.
 - The order of the contradictions and the changes, and that none is listed twice.
-- The names beside the answers, the exact count of conditions that's shown for an `all` test, the
-  total that a score is out of, and which reason a refusal gives.
+- The names and the contract's date beside the answers, the exact count of conditions that's shown for
+  an `all` test, the total that a score is out of, and which reason a refusal gives.
 - Reading the files, writing the report and the JSON, and the exit codes.
 
 Generated records and rules go through `assess`, and every field of the result is compared with

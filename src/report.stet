@@ -84,7 +84,9 @@ fn describe_replies(replies: Replies) -> Text {
   var parts = List<Text>()
   if not replies.yes.is_empty() { parts.push("yes from {replies.yes.join(", ")}") }
   if not replies.no.is_empty() { parts.push("no from {replies.no.join(", ")}") }
-  if parts.is_empty() { "unanswered" } else { parts.join("; ") }
+  if parts.is_empty() { return "unanswered" }
+  start = replies.before_contract else return parts.join("; ")
+  "{parts.join("; ")}, about the time before the contract of {start}"
 }
 
 fn contradiction_row(contradiction: Contradiction) -> List<Text> {

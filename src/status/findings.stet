@@ -33,7 +33,13 @@ pub data Practice {
 }
 
 // The people who gave each answer to one question.
-pub data Replies { yes: List<Text>, no: List<Text> }
+pub data Replies {
+  yes: List<Text>,
+  no: List<Text>,
+  // The start of the first contract to admit the factor, if all the answers are noes about earlier
+  // days. They then aren't evidence.
+  before_contract: Date? = none,
+}
 
 pub fn Practice.of(engagement: Engagement, rules: Rules) -> Practice {
   // The first three factors come from all of this engagement's evidence, by the lawyer's
@@ -109,9 +115,9 @@ pub fn Practice.of(engagement: Engagement, rules: Rules) -> Practice {
     } else {
       none
     },
-    supervision: replies(engagement.answers, given => given.supervision),
-    company_equipment: replies(engagement.answers, given => given.company_equipment),
-    personal_service: replies(engagement.answers, given => given.personal_service),
+    supervision: replies(engagement, :supervision, given => given.supervision),
+    company_equipment: replies(engagement, :company_equipment, given => given.company_equipment),
+    personal_service: replies(engagement, :personal_service, given => given.personal_service),
   }
 }
 
@@ -155,16 +161,30 @@ pub spec fn is_before_admission(day: Date, contracts: [Contract], factor: Factor
   }
 }
 
-fn replies(answers: [Answers], question: pure fn(Answers) -> Bool?) -> Replies {
+fn replies(engagement: Engagement, factor: Factor, question: pure fn(Answers) -> Bool?) -> Replies {
+  claim sums_up(result.answer(), engagement, factor, question)
+
+  yes = engagement.answers.filter(given => question(given) == true)
+  no = engagement.answers.filter(given => question(given) == false)
+  admitted_from = engagement.contracts
+    .filter(contract => contract.terms.say(factor) == true)
+    .map(contract => contract.from)
+    .min()
+  are_early = yes.is_empty()
+    and not no.is_empty()
+    and admitted_from is some(start)
+    and no.all(given => given.about < start)
   Replies {
-    yes: answers.filter(given => question(given) == true).map(given => given.by),
-    no: answers.filter(given => question(given) == false).map(given => given.by),
+    yes: yes.map(given => given.by),
+    no: no.map(given => given.by),
+    before_contract: if are_early { admitted_from } else { none },
   }
 }
 
 // Where people disagree, the answer that points to employment stands.
 pub fn Replies.answer(self) -> Bool? {
-  if not @yes.is_empty() { true } else if not @no.is_empty() { false } else { none }
+  if not @yes.is_empty() { return true }
+  if @no.is_empty() or @before_contract is not none { none } else { false }
 }
 
 // Returns whether the factor held, or none if the evidence doesn't say.

@@ -67,6 +67,39 @@ test "one yes outweighs any number of noes, and a blank is neither" {
   expect practice.shows(:personal_service, demo_rules()) is none
 }
 
+test "each question goes by its own first admission, in whatever order the contracts are listed" {
+  var freelancer = Freelancer {
+    id: "F1",
+    name: "An",
+    contracts: [
+      contract("C", "2026-09-01", "2026-12-31", Terms {
+        supervision: true,
+        personal_service: true,
+      }),
+      contract("A", "2026-01-01", "2026-04-30", Terms { personal_service: false }),
+      contract("B", "2026-05-01", "2026-08-31", Terms { supervision: true }),
+      contract("D", "2027-01-01", "2027-12-31", Terms { company_equipment: true }),
+    ],
+  }
+
+  for about in ["2026-02-01", "2026-06-01"] {
+    freelancer.answers.push(Answers {
+      by: about,
+      about: date(about),
+      supervision: false,
+      company_equipment: false,
+      personal_service: false,
+    })
+  }
+
+  practice = Practice.of(engagements.find(freelancer, date("2026-12-31"), 30)[0], demo_rules())
+  expect practice.shows(:supervision, demo_rules()) == false
+  expect practice.shows(:company_equipment, demo_rules()) == false  // D has yet to start.
+  expect practice.shows(:personal_service, demo_rules()) is none
+  expect practice.personal_service
+    == Replies { yes: [], no: ["2026-02-01", "2026-06-01"], before_contract: date("2026-09-01") }
+}
+
 test "continuity begins on the day that the minimum is reached" {
   expect practice_with([], "2026-12-30").shows(:continuity, demo_rules()) == false
   expect practice_with([], "2026-12-31").shows(:continuity, demo_rules()) == true

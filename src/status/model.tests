@@ -63,9 +63,9 @@ fn verdict_on(own: Freelancer, days: [Date], rules: Rules) -> Verdict {
     income: income_on(days, own.invoices, own.other_income),
     thin_hours: none,
     thin_income: none,
-    supervision: replies_to(own.answers, given => given.supervision),
-    company_equipment: replies_to(own.answers, given => given.company_equipment),
-    personal_service: replies_to(own.answers, given => given.personal_service),
+    supervision: replies_to(own, 3, given => given.supervision),
+    company_equipment: replies_to(own, 4, given => given.company_equipment),
+    personal_service: replies_to(own, 5, given => given.personal_service),
   }
 
   measured = facts(practice, rules)
@@ -123,11 +123,19 @@ fn too_few(covered_days: Int, out_of: Int, rules: Rules) -> Coverage? {
   if covered_days >= needed { none } else { Coverage { covered_days, out_of } }
 }
 
-fn replies_to(answers: [Answers], question: fn(Answers) -> Bool?) -> Replies {
+fn replies_to(own: Freelancer, factor: Int, question: fn(Answers) -> Bool?) -> Replies {
   var replies = Replies { yes: [], no: [] }
-  for given in answers {
+  for given in own.answers {
     is_yes = question(given) else continue
     if is_yes { replies.yes.push(given.by) } else { replies.no.push(given.by) }
+  }
+
+  latest = own.answers.filter(given => question(given) == false).map(given => given.about).max()
+  first = own.contracts
+    .sorted_by(contract => contract.from)
+    .first_where(contract => saying([contract], factor, true).size > 0)?.from
+  if replies.yes.is_empty() and latest is some(about) and first is some(start) and about < start {
+    replies.before_contract = start
   }
 
   replies
@@ -149,7 +157,8 @@ fn facts(practice: Practice, rules: Rules) -> List<Bool?> {
   if practice.thin_income is not none { all[2] = none }
 
   for replies in [practice.supervision, practice.company_equipment, practice.personal_service] {
-    all.push(if replies.yes.size + replies.no.size == 0 { none } else { replies.yes.size > 0 })
+    is_silent = replies.yes.size + replies.no.size == 0 or replies.before_contract is not none
+    all.push(if is_silent { none } else { replies.yes.size > 0 })
   }
 
   all
