@@ -77,6 +77,7 @@ pub fn assess(records: Records, rules: Rules) -> List<Assessment> fails Refusal 
   for at, freelancer in records.freelancers {
     spec done = records.freelancers[..at]
 
+    // The answers of everyone so far are in their assessments.
     invariant every one in done { covers_answers(assessments, one) }
 
     invariant are_distinct(done)
@@ -84,6 +85,7 @@ pub fn assess(records: Records, rules: Rules) -> List<Assessment> fails Refusal 
       seen.has(key) == any one in done { unicode.name_key(one.id) == key }
     }
 
+    // Nobody so far had evidence that would have gone unseen.
     invariant every one in done {
       has_no_stray_evidence(
         one,

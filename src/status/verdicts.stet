@@ -109,6 +109,7 @@ pub proof fn contradicted_terms_are_reported(
     one is :term(term) and term.factor == factor and term.contracts.has(contract.id)
   }
 
+  // The factor's finding is at its own position, and comes from the practice that's required above.
   found = judge(engagement, rules).findings
   prove found.map(finding => finding.factor)[Int(factor)] == factor
   finding = found[Int(factor)]
