@@ -18,6 +18,7 @@
 7. Overtime isn't freedom. Days that start together fit one schedule, whenever they end.
 8. Evidence that covers less than the lawyer's share never shows independence.
 9. A no about a day before the first contract that admits a factor never cancels that admission.
+10. Ignoring the ends of days, and setting aside thin evidence or an early no, never lowers a band.
 
 ## Other rules
 - A contract alone can't show independence. A term that points to employment stands until practice

@@ -38,10 +38,10 @@ Evidence that points to employment stands, however little it covers.
 - For dependence, it's the days that an invoice of more than 0 dong covers, out of the days that
   continuity counts.
 
-**In an answer's `about`, give the latest day of the engagement that the answer is true of.** If nobody
-says yes, and every no is about a day before the first contract that admits the factor, those answers
-aren't evidence, and the factor is employment by contract. One no about that contract's start, or a
-later day, counts for the whole engagement.
+**In an answer's `about`, give the latest day of the engagement that the answer is true of.** If
+nobody says yes, and every no is about a day before the first contract that admits the factor, those
+answers aren't evidence, and the factor is employment by contract. One no about that contract's
+start, or a later day, counts for the whole engagement.
 
 ## The input
 Both files are JSON. Unknown names are refused, and every period includes both of its ends.
@@ -86,9 +86,10 @@ fn main() {
 
 `Rules` and `Records` are plain values, so you can also build them in code. `--json` prints the same
 assessments, whose fields are in [status.stet](src/status/status.stet) and
-[verdicts.stet](src/status/verdicts.stet). Totals of dong are in quotes there. Where evidence covers
-too little, the verdict's `practice` has `thin_hours` or `thin_income`, with `covered_days` and `out_of`.
-Where the noes came before an admission, that question has `before_contract`, the contract's start.
+[verdicts.stet](src/status/verdicts.stet). Totals of dong are in quotes there. Where independence
+rested on too little evidence, a verdict's `practice` has `thin_hours` or `thin_income`, with
+`covered_days` and `out_of`. Where noes were set aside, their question has `before_contract`, which
+is that contract's start.
 
 ## What's proved
 These hold for any rules and records that are given to `assess`, whenever it returns or refuses them.
@@ -102,8 +103,8 @@ These hold for any rules and records that are given to `assess`, whenever it ret
 - **Practice outranks paper.** Where practice shows whether a factor held, that decides it, whatever
   any contract says. Nothing else can make a factor point to independence.
 - **Coverage.** Logs or invoices that cover less than the lawyer's share never show independence, and
-  both counts are kept as the reason. No day counts twice, and exactly the share is enough. Coverage
-  changes no other finding.
+  both counts are kept as the reason. No day counts twice, and exactly the share is enough. Evidence
+  that covers enough, or points to employment, stands.
 - **Contradictions.** Each term that practice contradicts is listed, in whichever renewal it stands,
   and so is the number of days worked outside any contract. Nothing else is listed.
 - **Silence never helps.** A question shows independence just when nobody answered yes about that
