@@ -153,6 +153,12 @@ pub proof fn reported_contradictions_are_real(
       shown = verdict.practice.shows(term.factor, rules)
       prove source == findings.decide(term.factor, shown, engagement.contracts)
       prove shown == term.in_practice
+
+      // Naming the list that the ids came from saves the prover a long search.
+      prove term.contracts
+        == engagement.contracts
+          .filter(contract => contract.terms.say(term.factor) == (not term.in_practice))
+          .map(contract => contract.id)
     }
   }
 }
