@@ -1,13 +1,16 @@
 # Notes
 
 ## Open questions about the spec
-- **Should the days of a 0-dong invoice count in the company's share?** They don't count as covered,
-  but other income on them is still compared. So where paid invoices cover enough, adding one of 0
-  dong for the remaining days can turn dependence into independence. We could leave those days out.
+- **Should `--drift` also list someone whose band only unknown factors had already raised?** It goes
+  by the band in which unknown factors count, as the ticket says. So if the whole alone is "employee
+  for now" because nobody answered the questions, a year of fixed hours for one client can't raise
+  it, and they aren't listed. The full report shows them. We could also compare the bands without
+  unknowns.
 
 ## Rules that must always hold
 1. What really happened outranks any contract term that contradicts it, and the contradiction is
-   reported.
+   reported. Where the recent stretch decides a factor, its contracts are compared with its practice
+   alone, and earlier contracts with the whole engagement's.
 2. Renewals separated by less than the supplied gap are one engagement. A break of at least that gap
    starts another.
 3. No day is counted twice, and none is left out.
@@ -19,6 +22,9 @@
 8. Evidence that covers less than the lawyer's share never shows independence.
 9. A no about a day before the first contract that admits a factor never cancels that admission.
 10. Ignoring the ends of days, and setting aside thin evidence or an early no, never lowers a band.
+11. Where there's a stretch, a factor shows independence only if both the whole and the stretch show
+    it. So a good recent stretch never wipes out earlier employment.
+12. No engagement's band is lower than its whole or its stretch would get alone.
 
 ## Other rules
 - A contract alone can't show independence. A term that points to employment stands until practice
@@ -26,8 +32,17 @@
 - Unknown factors count toward employment, so a new freelancer with a thin file can show as an
   employee.
 - When people disagree, a yes beats a no. Both are shown.
-- An engagement is judged as a whole. Old practice weighs as much as recent, an answer that counts
-  covers every renewal, and each contract's terms are compared with the whole engagement's practice.
+- Over the whole engagement, old practice weighs as much as recent, and an answer that counts covers
+  every renewal. Unless the stretch decides a factor, each contract's terms are compared with that.
+- The stretch is the last `recent_days` calendar days of a longer engagement, so it can begin in a
+  break between renewals. It's judged on its own evidence, by the same thresholds. So one that's too
+  short to hold `min_logged_days` working days always leaves free hours stale.
+- The stretch decides a factor if its practice shows employment and the whole's doesn't, or if the
+  whole shows independence and it shows nothing. Continuity is always the whole's.
+- In the stretch, a no is set aside if it's from before the first of the stretch's own contracts to
+  admit the factor. That can make the whole's independence stale.
+- An engagement has drifted if its band is higher than the whole alone gives, even if that's only
+  because evidence is stale.
 - The free days between two renewals don't count toward continuity.
 - A break is the number of free days between two periods, so back-to-back contracts are 0 apart.
 - Any `renewal_gap_days` is accepted. Under 3, work that's only logged becomes a new engagement after
@@ -50,6 +65,9 @@
 - An invoice or other income is spread evenly over its days. A part is rounded to the dong, up for
   the company and down for other clients, so that rounding never shows independence.
 - Dependence is unknown until some other income, even 0, is declared for an invoiced day. After that,
-  days with none declared count as having none.
+  days with none declared count as having none. The stretch needs a declaration of its own.
+- The days of a 0-dong invoice don't count as covered, but other income on them is still compared.
+  So where paid invoices cover enough, adding one of 0 dong can turn dependence into independence.
 - A suggested change says how the same engagement would be banded if those factors pointed to
-  independence. For an unknown factor, evidence may be all that it takes.
+  independence, in both the whole and any stretch. For an unknown factor, evidence may be all that
+  it takes.
