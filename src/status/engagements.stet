@@ -5,6 +5,7 @@ part proofs/engagements
 
 import time { Date }
 import ./records { Answers, Contract, Freelancer, Invoice, WorkLog }
+import ./rules { Positive }
 import ./spans { Span }
 
 // A run of renewals, with the records that touch it.
@@ -98,6 +99,35 @@ fn other_income_during(span: Span, freelancer: Freelancer) -> List<Invoice> {
   )
 
   freelancer.other_income.filter(other => span.overlap(other.span()) is not none)
+}
+
+// Returns the last `days` calendar days as an engagement of their own, with the records that touch
+// them, or none if this one spans no more than that.
+pub fn Engagement.last_days(self, days: Positive) -> Engagement? {
+  if @span.size() <= days { return none }
+
+  span = Span { first: @span.last - days + 1, last: @span.last }
+  (from, to) = (Date.from_day_number(span.first), Date.from_day_number(span.last))
+
+  // Days are counted as they are for the whole, which doesn't need to know whose records they are.
+  own = Freelancer {
+    id: "",
+    name: "",
+    contracts: @contracts.filter(contract => not contract.ended_before(from)),
+    invoices: @invoices.filter(invoice => from <= invoice.to),
+    work_logs: @work_logs.filter(log => from <= log.date),
+  }
+
+  Engagement {
+    span,
+    engaged_days: spans.count_days(own.engaged_spans(to), span),
+    contracted_days: spans.count_days(own.contracted_spans(to), span),
+    contracts: own.contracts,
+    invoices: own.invoices,
+    other_income: @other_income.filter(other => from <= other.to),
+    work_logs: own.work_logs,
+    answers: @answers.filter(given => from <= given.about),
+  }
 }
 
 // `status.assess` refuses any invoice, log or answer that's in none.

@@ -72,3 +72,39 @@ test "each engagement gets only its own evidence" {
 }
 
 expect found(Freelancer { id: "F1", name: "An" }, 30).is_empty()
+
+fn last_days_of(freelancer: Freelancer, days: Positive) -> Engagement {
+  found(freelancer, 60)[0].last_days(days) else panic("the engagement is longer than that")
+}
+
+test "only an engagement that spans more days has a stretch, however few of them were engaged" {
+  whole = found(renewed(), 60)[0]
+  expect whole.last_days(each(120, Int.max_value())) is none
+  expect whole.last_days(119)?.span
+    == Span { first: date("2026-01-02").day_number(), last: date("2026-04-30").day_number() }
+}
+
+test "a stretch has the contracts that ran on any of its days, and counts its own days" {
+  (days, ids, engaged) = each((90, "B,A", 31), (89, "B", 30), (1, "B", 1))
+  stretch = last_days_of(renewed(), days)
+  expect stretch.contracts.map(signed => signed.id).join(",") == ids
+  expect (stretch.engaged_days, stretch.contracted_days) == (engaged, engaged)
+}
+
+test "a stretch has the evidence of its first day, and none of the day before" {
+  (before, first) = (date("2026-03-30"), date("2026-03-31"))
+  billed = [invoice("2026-01-01", "2026-03-30", 1), invoice("2026-01-01", "2026-03-31", 2)]
+  freelancer = Freelancer {
+    ..renewed(),
+    invoices: billed,
+    other_income: billed,
+    work_logs: [WorkLog { date: before }, WorkLog { date: first }],
+    answers: [Answers { by: "Lead", about: before }, Answers { by: "An", about: first }],
+  }
+
+  stretch = last_days_of(freelancer, 31)
+  expect (stretch.engaged_days, stretch.contracted_days) == (31, 30)
+  expect stretch.invoices == billed[1..] and stretch.other_income == billed[1..]
+  expect stretch.work_logs == freelancer.work_logs[1..]
+  expect stretch.answers == freelancer.answers[1..]
+}

@@ -83,6 +83,8 @@ pub fn Terms.say(self, factor: Factor) -> Bool? {
 // Returns the days for which the contract has run, or none if it has yet to start.
 pub fn Contract.span(self, as_of: Date) -> Span? { elapsed(@from, @to else as_of, as_of) }
 
+pub fn Contract.ended_before(self, day: Date) -> Bool { @to is some(to) and to < day }
+
 pub fn Invoice.span(self) -> Span {
   claim result.first == @from.day_number() and result.last == @to.day_number()
   claim never panics
