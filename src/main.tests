@@ -53,6 +53,14 @@ test "a coverage that isn't a whole number from 1 to 100 is refused" with scenar
   })
 }
 
+test "recent days that aren't a whole number of at least 1 are refused" with scenarios {
+  (days, wanted) = each(("0", "at least 1"), ("-1", "at least 1"), ("1.5", "a whole number"))
+  with_demo(() => {
+    write_file("rules", samples.rules_with_recent_days(days))
+    expect run_command("rules records") == refused(`rules: "recent_days": must be ` + wanted)
+  })
+}
+
 test "misdated evidence is refused, with its date" with scenarios {
   with_demo(() => {
     write_file("records", records_json.replace("2026-10-05", "2027-10-05"))

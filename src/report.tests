@@ -1,7 +1,7 @@
 import ./status/drawn { DrawnFreelancer, DrawnRules, LastDay }
 import ./status/records { Answers, Freelancer, Invoice, Records, Terms, WorkLog }
 import ./status/rules { Rules }
-import ./status/samples { contract, date, demo_rules, invoice, shift }
+import ./status/samples { contract, date, demo_rules, erratic, invoice, shift }
 
 // Returns the rows of one section, with single spaces between their words.
 fn rows_under(title: Text, printed: Text) -> List<Text> {
@@ -120,8 +120,6 @@ test "starts agree if they're within the tolerance of one time" {
   expect row_for(:fixed_hours, report_on(in_march(["08:30", "09:31", "09:00", "09:00", "14:00"])))
     == "independence 3 of 5 days started at about the same time"
 }
-
-const erratic = ["07:00", "09:00", "11:00", "13:00", "15:00"]
 
 // Five starts, and then logs with no times from 7 March.
 fn partly_timed(starts: [Str; 5], until: Text, terms: Terms = Terms {}) -> Freelancer {

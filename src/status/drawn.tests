@@ -11,6 +11,7 @@ pub type Day = Int where 0 <= it <= 20
 pub type LastDay = Int where 15 <= it <= 25
 pub type Few = Int where 0 <= it <= 4
 pub type OneToFour = Int where 1 <= it <= 4
+pub type OneToEight = Int where 1 <= it <= 8
 
 // Day 12 is a new year's day.
 pub fn day(number: Int) -> Date {
@@ -91,6 +92,7 @@ pub type DrawnTest =
 
 pub data DrawnRules {
   gap: Few,
+  recent_days: OneToEight?,
   coverage: OneToFour,
   min_days: OneToFour,
   min_logged_days: OneToFour,
@@ -103,6 +105,7 @@ pub data DrawnRules {
 pub fn DrawnRules.rules(self) -> Rules {
   Rules {
     renewal_gap_days: @gap,
+    recent_days: @recent_days,
     min_coverage_percent: 25 * @coverage,
     continuity: ContinuityRule { min_days: 2 * @min_days },
     fixed_hours: FixedHoursRule {

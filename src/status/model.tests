@@ -10,16 +10,14 @@ import ./income { Income }
 import ./records { Answers, Contract, Freelancer, Invoice, WorkLog }
 import ./rules { Band, FixedHoursRule, Rules, Test }
 import ./status { Assessment }
+import ./stretches { Stretch }
 import ./verdicts { ContradictedTerm, Contradiction, TestResult, UncontractedWork, Verdict }
 
 // `calendar` has every day from the earliest record to `as_of`. The changes are in no set order.
 pub fn assessments(freelancer: Freelancer, calendar: [Date], rules: Rules) -> List<Assessment> {
   engaged_days(freelancer, calendar, rules.renewal_gap_days).map(days => {
     (from, to) = (days[0], days[days.size - 1])
-    var own = copy freelancer
-    own.contracts.retain(contract => days.any(day => runs_on(contract, day)))
-    own.work_logs.retain(log => days.has(log.date))
-    own.answers.retain(given => from <= given.about and given.about <= to)
+    own = records_within(freelancer, from, to)
     Assessment {
       freelancer: own.id,
       name: own.name,
@@ -29,6 +27,15 @@ pub fn assessments(freelancer: Freelancer, calendar: [Date], rules: Rules) -> Li
       verdict: verdict_on(own, days, rules),
     }
   })
+}
+
+fn records_within(freelancer: Freelancer, from: Date, to: Date) -> Freelancer {
+  dates = from.through(to)
+  var own = copy freelancer
+  own.contracts.retain(contract => dates.any(day => runs_on(contract, day)))
+  own.work_logs.retain(log => dates.has(log.date))
+  own.answers.retain(given => dates.has(given.about))
+  own
 }
 
 // Returns the days of each engagement.
@@ -56,7 +63,7 @@ fn runs_on(contract: Contract, day: Date) -> Bool {
   contract.from <= day and day <= (contract.to else day)
 }
 
-fn verdict_on(own: Freelancer, days: [Date], rules: Rules) -> Verdict {
+fn practice_on(own: Freelancer, days: [Date], rules: Rules) -> Practice {
   var practice = Practice {
     engaged_days: days.size,
     hours: hours_kept(own.work_logs, rules.fixed_hours),
@@ -75,7 +82,35 @@ fn verdict_on(own: Freelancer, days: [Date], rules: Rules) -> Verdict {
   paid = days.count(day => own.invoices.any(invoice => invoice.dong > 0 and bills(invoice, day)))
   if measured[1] == false { practice.thin_hours = too_few(timed, logged.size, rules) }
   if measured[2] == false { practice.thin_income = too_few(paid, days.size, rules) }
+  practice
+}
 
+fn stretch_of(own: Freelancer, days: [Date], rules: Rules) -> Stretch? {
+  spanned = days[0].through(days[days.size - 1])
+  dates = spanned.last_items(try rules.recent_days)
+  if dates.size == spanned.size { return none }
+
+  (from, to) = (dates[0], dates[dates.size - 1])
+  var practice =
+    practice_on(records_within(own, from, to), days.filter(day => dates.has(day)), rules)
+  practice.engaged_days = days.size
+  Stretch {
+    from,
+    to,
+    whole_band: band_from(practice_on(own, days, rules), rules),
+    stretch_band: band_from(practice, rules),
+    practice,
+  }
+}
+
+fn band_from(practice: Practice, rules: Rules) -> Band {
+  shown = facts(practice, rules)
+  band_for(Factor.all.filter(factor => shown[Int(factor)] else true), rules)
+}
+
+fn verdict_on(own: Freelancer, days: [Date], rules: Rules) -> Verdict {
+  practice = practice_on(own, days, rules)
+  stretch = stretch_of(own, days, rules)
   var found = List<Finding>(), contradictions = List<Contradiction>()
   uncontracted = days.count(day => not own.contracts.any(contract => runs_on(contract, day)))
   if uncontracted > 0 {
@@ -111,6 +146,7 @@ fn verdict_on(own: Freelancer, days: [Date], rules: Rules) -> Verdict {
     band: band_for(against, rules),
     band_without_unknowns: band_for(known, rules),
     practice,
+    stretch,
     findings: found,
     tests: rules.tests.map(test => result_of(test, against)),
     contradictions,

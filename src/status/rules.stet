@@ -19,6 +19,8 @@ pub type Weight = u32
 pub data Rules {
   // Renewals with fewer free days than this between them are one engagement.
   renewal_gap_days: Size,
+  // An engagement that spans more days than this has its last ones judged on their own too.
+  recent_days: Positive? = none,
   // Logs or invoices that cover less of an engagement than this can't show independence.
   min_coverage_percent: Percent = 50,
   continuity: ContinuityRule,

@@ -1,6 +1,6 @@
 // Values that the library's tests share.
 import time { Date, TimeOfDay }
-import ./records { Contract, Dong, Invoice, Records, Terms, WorkLog }
+import ./records { Answers, Contract, Dong, Freelancer, Invoice, Records, Terms, WorkLog }
 import ./rules { Rules }
 
 pub const rules_json: Str = embed "../../demo/rules.json"
@@ -11,6 +11,13 @@ pub fn demo_rules() -> Rules { Rules.from_json(rules_json) }
 pub fn rules_with_coverage(percent: Str) -> Text {
   rules_json.replace(`"tests"`, "\"min_coverage_percent\": {percent}, \"tests\"")
 }
+
+pub fn rules_with_recent_days(days: Str) -> Text {
+  rules_json.replace(`"tests"`, "\"recent_days\": {days}, \"tests\"")
+}
+
+// An engagement that ends with 2026 has a stretch from 1 July.
+pub fn recent_rules() -> Rules { Rules.from_json(rules_with_recent_days("184")) }
 
 pub fn demo_records() -> Records { Records.from_json(records_json) }
 
@@ -26,4 +33,50 @@ pub fn invoice(from: Text, to: Text, dong: Dong) -> Invoice {
 
 pub fn shift(day: Text, start: Text, end: Text) -> WorkLog {
   WorkLog { date: date(day), start: TimeOfDay.parse(start), end: TimeOfDay.parse(end) }
+}
+
+pub const erratic = ["07:00", "09:00", "11:00", "13:00", "15:00"]
+
+// The logs are of `first_day` and the days after it, and end at 18:00.
+pub fn shifts(first_day: Text, starts: [Str]) -> List<WorkLog> {
+  List.filled_by(starts.size, at => {
+    day = date(first_day).plus_days(at) else panic("that's a date")
+    shift("{day}", starts[at], "18:00")
+  })
+}
+
+pub fn same_answers(about: Text, is_yes: Bool) -> Answers {
+  Answers {
+    by: "Lead",
+    about: date(about),
+    supervision: is_yes,
+    company_equipment: is_yes,
+    personal_service: is_yes,
+  }
+}
+
+pub fn for_2026() -> Freelancer {
+  Freelancer { id: "F1", name: "An", contracts: [contract("A", "2026-01-01", "2026-12-31")] }
+}
+
+// Under A they kept free hours and had other clients. Under B, from July 2026, they did neither.
+pub fn drifted(noes_about: Text = "2026-07-01") -> Freelancer {
+  Freelancer {
+    id: "F1",
+    name: "An",
+    contracts: [
+      contract("A", "2025-01-01", "2026-06-30", Terms { fixed_hours: false }),
+      contract("B", "2026-07-01", "2026-12-31", Terms { fixed_hours: false }),
+    ],
+    invoices: [
+      invoice("2025-01-01", "2026-06-30", 100_000_000),
+      invoice("2026-07-01", "2026-12-31", 200_000_000),
+    ],
+    other_income: [
+      invoice("2025-01-01", "2026-06-30", 500_000_000),
+      invoice("2026-07-01", "2026-12-31", 0),
+    ],
+    work_logs: shifts("2026-03-02", erratic) + shifts("2026-07-06", ["09:00"; 5]),
+    answers: [same_answers(noes_about, false)],
+  }
 }

@@ -8,13 +8,15 @@ import ./factors { Factor }
 import ./findings { Finding, Practice }
 import ./records { Contract }
 import ./rules { Band, Rules, Test, more_factors_never_help }
+import ./stretches { Stretch }
 
 pub data Verdict {
   // Factors that are unknown count toward employment here.
   band: Band,
   // They don't here, but one that a contract admits still does.
   band_without_unknowns: Band,
-  practice: Practice,
+  practice: Practice,  // the whole engagement's
+  stretch: Stretch? = none,
   // There's one for each factor, in the order of `Factor.all`.
   findings: List<Finding>,
   tests: List<TestResult>,
@@ -79,6 +81,7 @@ pub fn judge(engagement: Engagement, rules: Rules) -> Verdict {
     band: rules.band(against),
     band_without_unknowns: rules.band(established),
     practice,
+    stretch: Stretch.of(engagement, practice, rules),
     tests: rules.tests.map(test => run(test, against)),
     contradictions: contradictions(engagement, found),
     findings: found,
