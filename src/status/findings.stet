@@ -15,9 +15,17 @@ pub type Leaning = employment | independence | unknown
 pub data Finding {
   factor: Factor,
   points_to: Leaning,
-  in_practice: Bool?,                  // This is none if there's no evidence of practice.
-  contradicted_contracts: List<Text>,  // the ids of those whose term says the opposite
+  // What the practice that decides the factor shows, or none if there's no evidence of it.
+  in_practice: Bool?,
+  // The ids of those whose term on this factor is contradicted, whichever way.
+  contradicted_contracts: List<Text>,
+  // This is set only if the engagement has a stretch.
+  comparison: Comparison? = none,
 }
+
+// What the practice of the whole engagement shows, what its stretch's does, and which decides.
+pub data Comparison { in_whole: Bool?, in_stretch: Bool?, basis: Basis }
+pub type Basis = whole | recent_practice | stale_evidence
 
 // The evidence of how the work was done.
 pub data Practice {
@@ -202,7 +210,7 @@ pub fn Practice.shows(self, factor: Factor, rules: Rules) -> Bool? {
 }
 
 pub fn decide(factor: Factor, in_practice: Bool?, contracts: [Contract]) -> Finding {
-  claim result.factor == factor and result.in_practice == in_practice
+  claim result.factor == factor and result.in_practice == in_practice and result.comparison is none
 
   // Practice stands whatever the contracts say, and nothing else can show independence.
   claim if in_practice == true { result.points_to == :employment }

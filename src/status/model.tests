@@ -4,7 +4,7 @@ import time { Date }
 import ./changes { Change }
 import ./coverage { Coverage }
 import ./factors { Factor }
-import ./findings { Finding, Practice, Replies }
+import ./findings { Basis, Comparison, Finding, Practice, Replies }
 import ./hours { Hours }
 import ./income { Income }
 import ./records { Answers, Contract, Freelancer, Invoice, WorkLog }
@@ -117,24 +117,43 @@ fn verdict_on(own: Freelancer, days: [Date], rules: Rules) -> Verdict {
     contradictions.push(:no_contract(UncontractedWork { days: uncontracted }))
   }
 
-  for at, fact in facts(practice, rules) {
+  for at, in_whole in facts(practice, rules) {
     factor = Factor.all[at]
     var finding = Finding {
       factor,
       points_to: :unknown,
-      in_practice: fact,
+      in_practice: in_whole,
       contradicted_contracts: [],
     }
 
-    if fact is some(in_practice) {
-      contracts = saying(own.contracts, at, not in_practice)
-      finding.points_to = if in_practice { :employment } else { :independence }
-      finding.contradicted_contracts = contracts
-      if contracts.size > 0 {
-        contradictions.push(:term(ContradictedTerm { factor, contracts, in_practice }))
+    // Each group of contracts is compared with one practice. The last group decides.
+    var groups: List<(List<Contract>, Bool?, Bool?)> = [(own.contracts, in_whole, none)]
+    if stretch is some(recent) {
+      in_stretch = facts(recent.practice, rules)[at]
+      var basis = Basis.whole
+      if in_stretch == true and (in_whole == false or in_whole is none) { basis = :recent_practice }
+      if in_stretch is none and in_whole == false { basis = :stale_evidence }
+      finding.comparison = Comparison { in_whole, in_stretch, basis }
+      groups = [(own.contracts, in_whole, false)]
+      if basis != :whole {
+        running = records_within(own, recent.from, recent.to).contracts
+        ended = own.contracts.filter(contract => not running.has(contract))
+        groups = [(ended, in_whole, false), (running, in_stretch, true)]
       }
-    } else if saying(own.contracts, at, true).size > 0 {
-      finding.points_to = :employment
+    }
+
+    for (signed, fact, is_recent) in groups {
+      finding.in_practice = fact
+      if fact is some(in_practice) {
+        contracts = saying(signed, at, not in_practice)
+        finding.points_to = if in_practice { :employment } else { :independence }
+        finding.contradicted_contracts.extend(contracts)
+        if contracts.size > 0 {
+          contradictions.push(:term(ContradictedTerm { factor, contracts, in_practice, is_recent }))
+        }
+      } else {
+        finding.points_to = if saying(signed, at, true).size > 0 { :employment } else { :unknown }
+      }
     }
 
     found.push(finding)

@@ -80,3 +80,14 @@ pub fn drifted(noes_about: Text = "2026-07-01") -> Freelancer {
     answers: [same_answers(noes_about, false)],
   }
 }
+
+// They were treated as staff in March 2026, and no longer are.
+pub fn improved() -> Freelancer {
+  Freelancer {
+    ..for_2026(),
+    invoices: [invoice("2026-01-01", "2026-12-31", 100_000_000)],
+    other_income: [invoice("2026-01-01", "2026-12-31", 900_000_000)],
+    work_logs: shifts("2026-07-06", erratic),
+    answers: [same_answers("2026-03-01", true), same_answers("2026-12-31", false)],
+  }
+}

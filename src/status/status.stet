@@ -66,7 +66,8 @@ pub fn assess(records: Records, rules: Rules) -> List<Assessment> fails Refusal 
   }
 
   // A question shows independence only if nobody said yes within those dates, and someone said no
-  // about a day that isn't before the first contract to admit the factor.
+  // about a day that isn't before the first contract to admit the factor. If there's a stretch,
+  // the same has to be true of its own answers and contracts.
   claim if succeeds {
     every assessed in result {
       any one in records.freelancers { assessed.heeds_answers(one) }
@@ -149,12 +150,43 @@ spec fn Assessment.heeds_answers(self, freelancer: Freelancer) -> Bool {
 
 spec fn follows_answers(verdict: Verdict, answers: [Answers], contracts: [Contract]) -> Bool {
   opaque
-  shows_independence(verdict, :supervision)
-      == is_denied(:supervision, answers, contracts, given => given.supervision)
-    and shows_independence(verdict, :company_equipment)
-      == is_denied(:company_equipment, answers, contracts, given => given.company_equipment)
-    and shows_independence(verdict, :personal_service)
-      == is_denied(:personal_service, answers, contracts, given => given.personal_service)
+  follows_question(verdict, :supervision, answers, contracts, given => given.supervision)
+    and follows_question(
+      verdict,
+      :company_equipment,
+      answers,
+      contracts,
+      given => given.company_equipment,
+    )
+    and follows_question(
+      verdict,
+      :personal_service,
+      answers,
+      contracts,
+      given => given.personal_service,
+    )
+}
+
+spec fn follows_question(
+  verdict: Verdict,
+  factor: Factor,
+  answers: [Answers],
+  contracts: [Contract],
+  question: fn(Answers) -> Bool?,
+) -> Bool {
+  is_still_denied = if verdict.stretch is some(recent) {
+    is_denied(
+      factor,
+      answers.filter(given => recent.from <= given.about),
+      contracts.filter(contract => not contract.ended_before(recent.from)),
+      question,
+    )
+  } else {
+    true
+  }
+
+  shows_independence(verdict, factor)
+    == (is_denied(factor, answers, contracts, question) and is_still_denied)
 }
 
 spec fn shows_independence(verdict: Verdict, factor: Factor) -> Bool {

@@ -1,10 +1,11 @@
-// Judges an engagement's recent stretch on its own evidence.
+// Judges an engagement's recent stretch on its own evidence, and says where it decides a factor.
 pub module
 
 import time { Date }
 import ./engagements { Engagement }
 import ./factors { Factor }
-import ./findings { Practice }
+import ./findings { Basis, Comparison, Finding, Practice }
+import ./records { Contract }
 import ./rules { Band, Rules }
 
 // The last `recent_days` of an engagement that's longer than that.
@@ -33,4 +34,40 @@ pub fn Stretch.of(engagement: Engagement, whole: Practice, rules: Rules) -> Stre
 
 fn band_alone(practice: Practice, rules: Rules) -> Band {
   rules.band(Factor.all.filter(factor => practice.shows(factor, rules) != false))
+}
+
+pub fn Stretch.own_contracts(self, contracts: [Contract]) -> List<Contract> {
+  contracts.filter(contract => not contract.ended_before(@from))
+}
+
+pub fn Stretch.earlier_contracts(self, contracts: [Contract]) -> List<Contract> {
+  contracts.filter(contract => contract.ended_before(@from))
+}
+
+pub fn basis_of(in_whole: Bool?, in_stretch: Bool?) -> Basis {
+  if in_stretch == true and in_whole != true { return :recent_practice }
+  if in_whole == false and in_stretch is none { :stale_evidence } else { :whole }
+}
+
+// `in_whole` and `contracts` are the whole engagement's.
+pub fn Stretch.decide(
+  self,
+  factor: Factor,
+  in_whole: Bool?,
+  contracts: [Contract],
+  rules: Rules,
+) -> Finding {
+  in_stretch = @practice.shows(factor, rules)
+  comparison = Comparison { in_whole, in_stretch, basis: basis_of(in_whole, in_stretch) }
+  if comparison.basis == :whole {
+    return Finding { ..findings.decide(factor, in_whole, contracts), comparison }
+  }
+
+  earlier = findings.decide(factor, in_whole, @earlier_contracts(contracts))
+  recent = findings.decide(factor, in_stretch, @own_contracts(contracts))
+  Finding {
+    ..recent,
+    contradicted_contracts: earlier.contradicted_contracts + recent.contradicted_contracts,
+    comparison,
+  }
 }

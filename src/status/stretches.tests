@@ -1,9 +1,10 @@
 import ./coverage { Coverage }
+import ./findings { Leaning }
 import ./hours { Hours }
 import ./income { Income }
-import ./records { Dong, Freelancer }
+import ./records { Answers, Dong, Freelancer, Terms }
 import ./samples { contract, date, drifted, for_2026, invoice, recent_rules }
-import ./verdicts { Verdict }
+import ./verdicts { ContradictedTerm, Contradiction, Verdict }
 
 fn verdict_on(freelancer: Freelancer, rules: Rules = recent_rules()) -> Verdict {
   verdicts.judge(engagements.find(freelancer, date("2026-12-31"), 30)[0], rules)
@@ -59,4 +60,106 @@ test "a stretch's coverage is out of its own days" {
   expect stretch_of(invoiced_until("2026-09-30")).practice.thin_income is none
   expect stretch_of(invoiced_until("2026-09-29")).practice.thin_income
     == Coverage { covered_days: 91, out_of: 184 }
+}
+
+// Returns the band, and the score in "Overall picture".
+fn standing(verdict: Verdict) -> (Band, Int) { (verdict.band, verdict.tests[1].score) }
+
+fn bands_alone(verdict: Verdict) -> (Band?, Band?) {
+  (verdict.stretch?.whole_band, verdict.stretch?.stretch_band)
+}
+
+fn ruling(verdict: Verdict, factor: Factor) -> (Leaning, Basis?) {
+  finding = verdict.findings[Int(factor)]
+  (finding.points_to, finding.comparison?.basis)
+}
+
+fn term_of(id: Text, factor: Factor, in_practice: Bool, is_recent: Bool) -> Contradiction {
+  :term(ContradictedTerm { factor, contracts: [id], in_practice, is_recent })
+}
+
+test "recent practice that shows employment outweighs the early years" {
+  verdict = verdict_on(drifted())
+  expect ruling(verdict, :fixed_hours) == (:employment, :recent_practice)
+  expect ruling(verdict, :financial_dependence) == (:employment, :recent_practice)
+  expect ruling(verdict, :supervision) == (:independence, :whole)
+  expect verdict.practice.hours == Hours { logged_days: 10, regular_days: 6 }
+  expect verdict.contradictions == [term_of("B", :fixed_hours, in_practice: true, is_recent: true)]
+  expect standing(verdict) == (:borderline, 7)
+  expect verdict.changes.map(change => "{change.band.name}: {change.factors[0].name}")
+    == ["contractor: continuity", "contractor: fixed_hours", "contractor: financial_dependence"]
+  expect verdict.changes.all(change => change.factors.size == 1)
+}
+
+test "without recent days, the whole decides" {
+  verdict = verdict_on(drifted(), samples.demo_rules())
+  expect standing(verdict) == (:contractor, 2)
+  expect verdict.contradictions.is_empty() and verdict.stretch is none
+}
+
+test "noes from before the stretch are stale" {
+  verdict = verdict_on(drifted(noes_about: "2026-06-30"))
+  question = each(Factor.supervision, Factor.company_equipment, Factor.personal_service)
+  expect ruling(verdict, question) == (:unknown, :stale_evidence)
+  expect standing(verdict) == (:employee, 12)
+  expect verdict.band_without_unknowns == :borderline
+}
+
+test "a stale no still contradicts an earlier contract, but not one of the stretch's" {
+  var freelancer = drifted(noes_about: "2026-06-30")
+  expected = [
+    term_of("B", :fixed_hours, in_practice: true, is_recent: true),
+    term_of("A", :supervision, in_practice: false, is_recent: false),
+  ]
+
+  freelancer.contracts[0].terms.supervision = true
+  only_earlier = verdict_on(freelancer)
+  expect ruling(only_earlier, :supervision) == (:unknown, :stale_evidence)
+  expect only_earlier.contradictions == expected
+
+  freelancer.contracts[1].terms.supervision = true
+  both = verdict_on(freelancer)
+  expect ruling(both, :supervision) == (:employment, :stale_evidence)
+  expect both.contradictions == expected
+  expect (both.band, both.band_without_unknowns) == (:employee, :employee)
+}
+
+test "a factor can be contradicted both ways, and the earlier contract comes first" {
+  var freelancer = drifted()
+  freelancer.contracts[0].terms.fixed_hours = true
+  freelancer.contracts.reverse()
+  verdict = verdict_on(freelancer)
+  expect verdict.findings[Int(Factor.fixed_hours)].contradicted_contracts == ["A", "B"]
+  expect verdict.contradictions == [
+    term_of("A", :fixed_hours, in_practice: false, is_recent: false),
+    term_of("B", :fixed_hours, in_practice: true, is_recent: true),
+  ]
+}
+
+test "the band can be higher than the whole's and the stretch's" {
+  var freelancer = drifted()
+  freelancer.answers.push(Answers { by: "An", about: date("2026-03-01"), supervision: true })
+  verdict = verdict_on(freelancer)
+  expect bands_alone(verdict) == (:contractor, :borderline)
+  expect standing(verdict) == (:employee, 10)
+}
+
+test "dependence in the stretch begins exactly at the lawyer's share" {
+  expect ruling(verdict_on(earning_later(184_000_000)), :financial_dependence)
+    == (:employment, :recent_practice)
+  expect ruling(verdict_on(earning_later(184_000_001)), :financial_dependence)
+    == (:independence, :whole)
+}
+
+test "independence is stale if the invoices cover too little of the stretch" {
+  expect ruling(verdict_on(invoiced_until("2026-09-30")), :financial_dependence)
+    == (:independence, :whole)
+  expect ruling(verdict_on(invoiced_until("2026-09-29")), :financial_dependence)
+    == (:unknown, :stale_evidence)
+}
+
+test "a good recent stretch doesn't wipe out earlier employment" {
+  verdict = verdict_on(samples.improved())
+  expect standing(verdict) == (:borderline, 7)
+  expect bands_alone(verdict) == (:borderline, :contractor)
 }
