@@ -3,7 +3,8 @@ import printf
 import unicode
 import status/status { Assessment }
 import ./status/factors { Factor }
-import ./status/findings { Finding, Practice, Replies }
+import ./status/findings { Basis, Finding, Practice, Replies }
+import ./status/stretches { Stretch }
 import ./status/verdicts { Contradiction, Verdict }
 
 pub fn text(assessments: [Assessment]) -> Text {
@@ -16,7 +17,7 @@ pub fn text(assessments: [Assessment]) -> Text {
 
 fn describe(assessed: Assessment) -> Text {
   verdict = assessed.verdict
-  factors = verdict.findings.map(finding => factor_row(finding, verdict.practice))
+  factors = verdict.findings.flat_map(finding => factor_rows(finding, verdict))
   tests: List<List<Text>> =
     verdict.tests.map(run => [run.name, run.band.name, "{run.score} of {run.out_of}"])
   contracts = if assessed.contracts.is_empty() { "none" } else { assessed.contracts.join(", ") }
@@ -24,6 +25,7 @@ fn describe(assessed: Assessment) -> Text {
   line("{assessed.name} ({assessed.freelancer}), {assessed.from} to {assessed.to}")
     + line("  Band: {describe_band(verdict)}")
     + line("  Contracts: {contracts}")
+    + describe_stretch(verdict.stretch)
     + section("Factors", factors)
     + section("Tests", tests)
     + section("Contradictions", verdict.contradictions.map(contradiction_row))
@@ -46,14 +48,59 @@ fn describe_band(verdict: Verdict) -> Text {
   "{band} for now, but {verdict.band_without_unknowns.name} if no unknown factor holds"
 }
 
-fn factor_row(finding: Finding, practice: Practice) -> List<Text> {
-  is_on_paper = finding.in_practice is none and finding.points_to == :employment
-  source = if is_on_paper { "by contract; " } else { "" }
-  [label(finding.factor), finding.points_to.name, "{source}{evidence(finding, practice)}"]
+fn describe_stretch(stretch: Stretch?) -> Text {
+  recent = stretch else return ""
+  line("  Recent stretch: {recent.from} to {recent.to}")
+    + line("    whole alone    {recent.whole_band.name}")
+    + line("    stretch alone  {recent.stretch_band.name}")
 }
 
-fn evidence(finding: Finding, practice: Practice) -> Text {
-  match finding.factor {
+fn factor_rows(finding: Finding, verdict: Verdict) -> List<List<Text>> {
+  factor = finding.factor
+  var notes = List<Text>()
+  if finding.in_practice is none and finding.points_to == :employment { notes.push("by contract") }
+
+  var sides = List<List<Text>>()
+  if factor != :continuity
+      and verdict.stretch is some(recent)
+      and finding.comparison is some(both) {
+    if describe_basis(both.basis, factor) is some(note) { notes.push(note) }
+    sides = [
+      side_row("whole", factor, both.in_whole, verdict.practice),
+      side_row("stretch", factor, both.in_stretch, recent.practice),
+    ]
+  } else {
+    notes.push(evidence(factor, finding.in_practice, verdict.practice))
+  }
+
+  var row: List<Text> = [label(factor), finding.points_to.name]
+  if not notes.is_empty() { row.push(notes.join("; ")) }
+  [row] + sides
+}
+
+fn describe_basis(basis: Basis, factor: Factor) -> Text? {
+  match basis {
+    :whole => none
+    :recent_practice => "CHANGED: decided by recent practice"
+    :stale_evidence if factor == :fixed_hours => "STALE: ask for recent logs with times"
+    :stale_evidence if factor == :financial_dependence =>
+      "STALE: ask for recent invoices and other income"
+    :stale_evidence => "STALE: ask the question again"
+  }
+}
+
+fn side_row(side: Str, factor: Factor, shown: Bool?, practice: Practice) -> List<Text> {
+  leaning: Text = match shown {
+    some(true) => "employment"
+    some(false) => "independence"
+    none => "unknown"
+  }
+
+  ["  {side}", leaning, evidence(factor, shown, practice)]
+}
+
+fn evidence(factor: Factor, shown: Bool?, practice: Practice) -> Text {
+  match factor {
     :continuity => practice.engaged_days.with_noun("day", "days")
     :fixed_hours => {
       if practice.thin_hours is some(thin) {
@@ -61,7 +108,7 @@ fn evidence(finding: Finding, practice: Practice) -> Text {
       }
 
       days = practice.hours.logged_days.with_noun("day", "days")
-      if finding.in_practice is none { return "hours logged on {days}, too few to tell" }
+      if shown is none { return "hours logged on {days}, too few to tell" }
       "{practice.hours.regular_days} of {days} started at about the same time"
     }
     :financial_dependence => {
@@ -97,7 +144,8 @@ fn contradiction_row(contradiction: Contradiction) -> List<Text> {
     ]
     :term(term) => {
       (paper, practice) = if term.in_practice { ("no", "yes") } else { ("yes", "no") }
-      [label(term.factor), "{paper} in {term.contracts.join(", ")}, but {practice} in practice"]
+      source = if term.is_recent == true { "recent practice" } else { "practice" }
+      [label(term.factor), "{paper} in {term.contracts.join(", ")}, but {practice} in {source}"]
     }
   }
 }

@@ -16,6 +16,11 @@ fn yes_or_no(is_yes: Bool) -> Str {
   if is_yes { "yes" } else { "no" }
 }
 
+fn leaning_of(shown: Bool?) -> Str {
+  held = shown else return "unknown"
+  if held { "employment" } else { "independence" }
+}
+
 test "the report has each band, finding, contradiction and change" (
   person: DrawnFreelancer,
   last_day: LastDay,
@@ -39,11 +44,32 @@ test "the report has each band, finding, contradiction and change" (
     expect lines[1] == "  Band: {band.upper_ascii()}{doubt}"
     expect (lines[2] == "  Contracts: none") == one.contracts.is_empty()
 
-    factor_rows = rows_under("Factors", parts[at])
-    for row, finding in verdict.findings {
-      name = finding.factor.name.replace("_", " ")
-      expect factor_rows[row].starts_with("{name} {finding.points_to.name} ")
+    if verdict.stretch is some(recent) {
+      expect lines[3] == "  Recent stretch: {recent.from} to {recent.to}"
+      expect rows_under("Recent stretch", parts[at])
+        == ["whole alone {recent.whole_band.name}", "stretch alone {recent.stretch_band.name}"]
+    } else {
+      expect lines[3] == "  Factors:"
     }
+
+    rows = rows_under("Factors", parts[at])
+    var next = 0
+    for finding in verdict.findings {
+      start = "{finding.factor.name.replace("_", " ")} {finding.points_to.name}"
+      if finding.comparison is some(both) and finding.factor != :continuity {
+        expect rows[next].starts_with(start)
+        expect rows[next].contains("CHANGED") == (both.basis == :recent_practice)
+        expect rows[next].contains("STALE") == (both.basis == :stale_evidence)
+        expect rows[next + 1].starts_with("whole {leaning_of(both.in_whole)} ")
+        expect rows[next + 2].starts_with("stretch {leaning_of(both.in_stretch)} ")
+        next += 3
+      } else {
+        expect rows[next].starts_with("{start} ")
+        next += 1
+      }
+    }
+
+    expect next == rows.size
 
     expect rows_under("Tests", parts[at])
       == verdict.tests.map(run => "{run.name} {run.band.name} {run.score} of {run.out_of}")
@@ -68,7 +94,9 @@ fn in_words(contradiction: Contradiction) -> Text {
     }
     :term(term) => {
       paper = "{yes_or_no(not term.in_practice)} in {term.contracts.join(", ")}"
-      "{term.factor.name.replace("_", " ")} {paper}, but {yes_or_no(term.in_practice)} in practice"
+      when = if term.is_recent else false { "recent " } else { "" }
+      practice = "{yes_or_no(term.in_practice)} in {when}practice"
+      "{term.factor.name.replace("_", " ")} {paper}, but {practice}"
     }
   }
 }
@@ -232,4 +260,46 @@ test "a no about the first admission's start, or a later day, counts for the who
   both_admit = report_with_a_no("2024-06-01", Terms { supervision: true })
   expect row_for(:supervision, both_admit) == "independence no from Lead"
   expect rows_under("Contradictions", both_admit) == ["supervision yes in A, B, but no in practice"]
+}
+
+test "each factor but continuity shows both the whole's evidence and the stretch's" {
+  printed = report_on(samples.drifted(), samples.recent_rules())
+  expect printed.lines()[3] == "  Recent stretch: 2026-07-01 to 2026-12-31"
+  expect rows_under("Recent stretch", printed)
+    == ["whole alone contractor", "stretch alone borderline"]
+  expect rows_under("Factors", printed)[..10] == [
+    "continuity employment 730 days",
+    "fixed hours employment CHANGED: decided by recent practice",
+    "whole independence 6 of 10 days started at about the same time",
+    "stretch employment 5 of 5 days started at about the same time",
+    "financial dependence employment CHANGED: decided by recent practice",
+    "whole independence 37% of 800,000,000 dong came from the company",
+    "stretch employment 100% of 200,000,000 dong came from the company",
+    "supervision independence",
+    "whole independence no from Lead",
+    "stretch independence no from Lead",
+  ]
+  expect rows_under("Contradictions", printed)
+    == ["fixed hours no in B, but yes in recent practice"]
+}
+
+test "stale evidence says what to ask for" {
+  var freelancer = samples.drifted(noes_about: "2026-06-30")
+  freelancer.work_logs.truncate(7)
+  freelancer.other_income.truncate(1)
+  for edit signed in freelancer.contracts { signed.terms.supervision = true }
+
+  printed = report_on(freelancer, samples.recent_rules())
+  expect rows_under("Factors", printed)[1..10] == [
+    "fixed hours unknown STALE: ask for recent logs with times",
+    "whole independence 3 of 7 days started at about the same time",
+    "stretch unknown hours logged on 2 days, too few to tell",
+    "financial dependence unknown STALE: ask for recent invoices and other income",
+    "whole independence 37% of 800,000,000 dong came from the company",
+    "stretch unknown needs invoices, and other income for the same days",
+    "supervision employment by contract; STALE: ask the question again",
+    "whole independence no from Lead",
+    "stretch unknown unanswered",
+  ]
+  expect rows_under("Contradictions", printed) == ["supervision yes in A, but no in practice"]
 }
