@@ -13,6 +13,7 @@ data Options {
   rules: cli.File,    // the lawyer's rules, as JSON
   records: cli.File,  // contracts, invoices, work logs and answers, as JSON
   json: Bool,         // print JSON in place of the report
+  drift: Bool,        // print only the engagements whose band their recent stretch has raised
 }
 
 Options is cli.Cli { rules as "RULES", records as "RECORDS" }
@@ -24,9 +25,16 @@ fn assess_files(options: Options) -> List<Assessment> {
     fail BadInput { message: "rules: {e}" }
   }
 
-  status.assess(Records.from_json(io.read(options.records.path())), supplied) catch e {
+  if options.drift and supplied.recent_days is none {
+    fail BadInput { message: "rules: recent_days is needed for --drift" }
+  }
+
+  var found = status.assess(Records.from_json(io.read(options.records.path())), supplied) catch e {
     fail BadInput { message: "records: {e}" }
   }
+
+  if options.drift { found.retain(one => one.verdict.has_drifted()) }
+  found
 }
 
 fn main() -> u8 {
@@ -37,6 +45,8 @@ fn main() -> u8 {
 
   output = if options.json {
     json.pretty(json.encode(assessments)) + "\n"
+  } else if options.drift and assessments.is_empty() {
+    "No engagement has drifted.\n"
   } else {
     report.text(assessments)
   }

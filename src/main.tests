@@ -1,8 +1,12 @@
 // These tests run the real main on a simulated machine.
 import server/scenarios { CommandResult, run_command, write_file }
+import ./status/records { Freelancer }
 import ./status/samples { records_json, rules_json }
 
 const demo_report: Str = embed "../demo/report.txt"
+const drift_rules: Str = embed "../demo/drift-rules.json"
+const drift_records: Str = embed "../demo/drift-records.json"
+const drift_report: Str = embed "../demo/drift-report.txt"
 
 fn with_demo(scene: fn()) {
   scenarios.run(
@@ -111,5 +115,81 @@ test "the JSON has both counts of evidence that covers too little" with scenario
     (name, covered_days, out_of) = each(("thin_hours", 5, 6), ("thin_income", 53, 54))
     expect practice.at(name).at("covered_days").int() == covered_days
     expect practice.at(name).at("out_of").int() == out_of
+  })
+}
+
+test "the demo of drift prints its report" with scenarios {
+  with_demo(() => {
+    write_file("rules", drift_rules)
+    write_file("records", drift_records)
+    expect run_command("--drift rules records") == CommandResult { stdout: drift_report }
+  })
+}
+
+// Their ids are F0, F1 and so on, and the rules have `recent_days`.
+fn with_freelancers(freelancers: [Freelancer], scene: fn()) {
+  numbered = List.filled_by(freelancers.size, at => Freelancer { ..freelancers[at], id: "F{at}" })
+  with_demo(() => {
+    write_file("rules", samples.rules_with_recent_days("184"))
+    write_file("records", json.encode(Records {
+      as_of: samples.date("2026-12-31"),
+      freelancers: numbered,
+    }))
+
+    scene()
+  })
+}
+
+test "--drift prints those whose band has risen, in the usual order and form" with scenarios {
+  with_freelancers([samples.drifted(), samples.improved(), samples.drifted("2026-06-30")], () => {
+    parts = run_command("rules records").stdout.split_text("\n\n").map(part => copy part)
+    expect run_command("--drift rules records")
+      == CommandResult { stdout: "{parts[0]}\n\n{parts[2]}" }
+
+    all = json.decode<List<Assessment>>(run_command("--json rules records").stdout)
+    expect json.decode<List<Assessment>>(run_command("--drift --json rules records").stdout)
+      == [all[0], all[2]]
+  })
+}
+
+test "--drift says if nobody has drifted" with scenarios {
+  with_freelancers([samples.improved()].first_items(each(0, 1)), () => {
+    expect run_command("--drift rules records")
+      == CommandResult { stdout: "No engagement has drifted.\n" }
+    expect run_command("--drift --json rules records") == CommandResult { stdout: "[]\n" }
+  })
+}
+
+test "--drift needs recent days" with scenarios {
+  with_demo(() => {
+    expect run_command(each("--drift rules records", "--drift --json rules records"))
+      == refused("rules: recent_days is needed for --drift")
+  })
+}
+
+test "the JSON has the stretch beside the whole's practice" with scenarios {
+  with_freelancers([samples.drifted("2026-06-30")], () => {
+    document = json.parse(run_command("--json rules records").stdout)
+    verdict = document.root().item(0).at("verdict")
+    stretch = verdict.at("stretch")
+    expect ["from", "to", "whole_band", "stretch_band"].map(name => stretch.at(name).text())
+      == ["2026-07-01", "2026-12-31", "contractor", "employee"]
+    expect verdict.at("practice").at("hours").at("logged_days").int() == 10
+    expect stretch.at("practice").at("hours").at("logged_days").int() == 5
+    expect verdict.at("findings").item(1).at("comparison").at("basis").text() == "recent_practice"
+    expect verdict.at("findings").item(3).at("comparison").at("basis").text() == "stale_evidence"
+    expect verdict.at("contradictions").item(0).at("is_recent").bool()
+  })
+}
+
+test "with no stretch, the output has nothing about one" with scenarios {
+  command = each("rules records", "--json rules records")
+  with_demo(() => {
+    without = run_command(command)
+    for name in ["stretch", "comparison", "recent"] { expect not without.stdout.contains(name) }
+
+    // The demo's longest engagement spans 487 days.
+    write_file("rules", samples.rules_with_recent_days("487"))
+    expect run_command(command) == without
   })
 }

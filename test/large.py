@@ -24,13 +24,14 @@ def run(*arguments):
     return subprocess.run([os.environ["PROGRAM"], *arguments], capture_output=True, text=True)
 
 
-save("rules.json", {
+rules = {
     "renewal_gap_days": 30,
     "continuity": {"min_days": 365},
     "fixed_hours": {"min_logged_days": 20, "tolerance_minutes": 30, "min_percent": 80},
     "financial_dependence": {"min_percent": 75},
     "tests": [{"kind": "all", "name": "Staff", "conditions": ["continuity", "fixed_hours"]}],
-})
+}
+save("rules.json", rules)
 history = {
     "contracts": yearly(id="C", terms={"fixed_hours": False}),
     "invoices": yearly(dong=300_000_000),
@@ -56,6 +57,17 @@ for assessment in assessments:
     assert practice["engaged_days"] == len(DAYS)
     assert practice["hours"] == {"logged_days": len(WEEKDAYS), "regular_days": len(WEEKDAYS)}
     assert practice["income"] == {"from_company": "1500000000", "from_others": "500000000"}
+
+save("recent.json", {**rules, "recent_days": 365})
+assessments = json.loads(run("--json", "recent.json", "records.json").stdout)
+assert len(assessments) == FREELANCERS
+recent_days = sum(day.year == 2026 for day in WEEKDAYS)
+for assessment in assessments:
+    practice = assessment["verdict"]["stretch"]["practice"]
+    assert practice["hours"] == {"logged_days": recent_days, "regular_days": recent_days}
+    assert practice["income"] == {"from_company": "300000000", "from_others": "100000000"}
+
+assert run("--drift", "recent.json", "records.json").stdout == "No engagement has drifted.\n"
 
 missing = run("rules.json", "absent.json")
 assert (missing.returncode, missing.stdout) == (1, "")

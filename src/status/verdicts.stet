@@ -41,6 +41,11 @@ pub data UncontractedWork { days: Int }
 
 pub Contradiction is Json { tag = :member("kind") }
 
+// Whether the band is higher than the whole engagement would get alone.
+pub fn Verdict.has_drifted(self) -> Bool {
+  @stretch is some(recent) and @band.severity > recent.whole_band.severity
+}
+
 pub fn judge(engagement: Engagement, rules: Rules) -> Verdict {
   claim result.practice == Practice.of(engagement, rules)
   claim result.stretch == Stretch.of(engagement, result.practice, rules)
