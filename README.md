@@ -43,12 +43,44 @@ nobody says yes, and every no is about a day before the first contract that admi
 answers aren't evidence, and the factor is employment by contract. One no about that contract's
 start, or a later day, counts for the whole engagement.
 
+## Recent practice
+Two years of freelancing can outweigh a last year as staff. So if the rules have `recent_days`, an
+engagement's last that many calendar days, up to its own last day, are also judged on their own.
+That's its **stretch.** An engagement that spans no more days than that has none.
+
+    tmp/main demo/drift-rules.json demo/drift-records.json
+    tmp/main --drift demo/drift-rules.json demo/drift-records.json
+
+The first run shows one freelancer who has drifted into staff, and one whose practice has improved.
+`--drift` prints only the engagements whose band is higher than the whole alone gives, here
+[demo/drift-report.txt](demo/drift-report.txt). It works with `--json`, and exits with 1 if the
+rules have no `recent_days`. If there are none, it prints "No engagement has drifted.", or `[]`.
+
+The stretch is judged by the same rules and thresholds. It has the logs and answers that are dated in
+it, and the contracts that ran on any of its days. Income is compared on its invoiced days, and
+coverage is out of its own logged dates or engaged days. Continuity is always the whole engagement's.
+
+| The whole's practice shows | The stretch's shows | The factor is | The report says |
+|-|-|-|-|
+| independence or nothing | employment | employment | `CHANGED` |
+| independence | nothing | unknown, or employment if one of the stretch's contracts admits it | `STALE`, and what to ask for |
+
+Otherwise the whole decides, so **a good recent stretch never wipes out earlier employment.** Where
+the stretch decides, its contracts are compared with its practice alone, and those that ended before
+it with the whole's. One factor can then be contradicted both ways, the earlier contracts first.
+
+The bands, the tests and the suggested changes come from the factors as decided, and a change needs
+its factors to show independence in both the whole and the stretch. The report also gives the band of
+the whole alone and of the stretch alone, with unknown factors counting toward employment. The
+engagement's band can be higher than either.
+
 ## The input
 Both files are JSON. Unknown names are refused, and every period includes both of its ends.
 
 **Rules** ([demo/rules.json](demo/rules.json)) have `renewal_gap_days`, the thresholds above, and
-`tests`. `min_coverage_percent` is a whole number from 1 to 100, and is 50 if it's left out. The most
-serious band that any test gives is the engagement's.
+`tests`. `min_coverage_percent` is a whole number from 1 to 100, and is 50 if it's left out.
+`recent_days` is optional, and is a whole number of at least 1. The most serious band that any test
+gives is the engagement's.
 - A test of kind `all` gives `employee` if all of its `conditions` hold, or `borderline` if it says
   `"band": "borderline"`.
 - A `weighted` test adds up the whole-number `weights` of the factors that hold, and compares them
@@ -90,6 +122,18 @@ assessments, whose fields are in [status.stet](src/status/status.stet) and
 rested on too little evidence, a verdict's `practice` has `thin_hours` or `thin_income`, with
 `covered_days` and `out_of`. Where noes were set aside, their question has `before_contract`, which
 is that contract's start.
+
+These fields are there only if the engagement has a stretch. The verdict's `practice` is still the
+whole's, and `verdict.has_drifted()` says whether `--drift` would list it.
+
+| In | Field | It has |
+|-|-|-|
+| the verdict | `stretch` | `from`, `to`, `whole_band`, `stretch_band` and the stretch's `practice`, whose `engaged_days` are the whole's |
+| each finding | `comparison` | `in_whole` and `in_stretch`, which are left out where practice shows nothing, and `basis`: `whole`, `recent_practice` or `stale_evidence` |
+| each contradicted term | `is_recent` | whether it's the stretch's practice that contradicts it |
+
+A finding's `in_practice` is from the practice that decided it. Its `contradicted_contracts` are all
+those whose term on that factor is contradicted, and `contradictions` says which way.
 
 ## What's proved
 These hold for any rules and records that are given to `assess`, whenever it returns or refuses them.
