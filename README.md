@@ -144,17 +144,25 @@ These hold for any rules and records that are given to `assess`, whenever it ret
 - **Renewals.** Two engagements are always at least the gap apart, and none has a break that long
   inside it. Each day up to `as_of` that was contracted, invoiced or logged counts exactly once, and
   no other day counts.
-- **Practice outranks paper.** Where practice shows whether a factor held, that decides it, whatever
-  any contract says. Nothing else can make a factor point to independence.
+- **Practice outranks paper.** Where the practice that decides a factor shows whether it held, that
+  stands, whatever any contract says. Nothing else can make a factor point to independence.
+- **The stretch.** An engagement has one just when it spans more than `recent_days`, and it's exactly
+  that many last days. It has the records that hadn't ended before it, counts each of its engaged days
+  once, and is measured as the whole is, apart from continuity. It decides a factor in just the two
+  cases above, and a factor shows independence just when both it and the whole do.
+- **Recent practice clears nobody.** The band is never lower than that of the whole alone, or of the
+  stretch alone. The whole alone gets the band that the engagement has without `recent_days`.
 - **Coverage.** Logs or invoices that cover less than the lawyer's share never show independence, and
   both counts are kept as the reason. No day counts twice, and exactly the share is enough. Evidence
   that covers enough, or points to employment, stands.
-- **Contradictions.** Each term that practice contradicts is listed, in whichever renewal it stands,
-  and so is the number of days worked outside any contract. Nothing else is listed.
+- **Contradictions.** Each term that's contradicted by the practice that it's compared with is listed,
+  in whichever renewal it stands, and says rightly if that's recent practice. So is the number of
+  days worked outside any contract. Nothing else is listed.
 - **Silence never helps.** A question shows independence just when nobody answered yes about that
   engagement, and somebody answered no about a day that isn't before its first contract to admit the
-  factor. Whatever the truth about the unknown factors, it wouldn't give a more serious band than the
-  one that was given.
+  factor. If there's a stretch, that also has to be true of its own answers and contracts. Whatever
+  the truth about the unknown factors, it wouldn't give a more serious band than the one that was
+  given.
 - **The band** is the most serious that any test gives. An `all` test needs every condition. A
   weighted test adds each factor's own weight once, and gives the band whose mark that reaches. The
   band that's shown for each test comes from the same factors. The band without the unknown factors
@@ -166,22 +174,22 @@ These hold for any rules and records that are given to `assess`, whenever it ret
   going by the days and dong that are shown. Counting the working days and apportioning the dong are
   only tested. Hours are unknown if too few logs have two different times, and so is dependence if no
   other income is declared for an invoiced day. Neither total of income is more than was billed, and
-  the company's is all of it unless an invoice runs past the engagement.
+  the company's is all of it unless an invoice runs past the days that are judged.
 
 ## What's only tested
 - Sorting shifts into working days, and counting the regular ones. That includes that enough days
   give an answer, that too few don't when each has several logs, and that ignoring the ends never
   makes the hours look freer.
-- The exact part of other income, or of an unfinished invoice, that falls on the invoiced days, and
-  that rounding it never lowers the company's share.
+- The exact part of other income, or of an invoice that's unfinished or crosses the stretch's edge,
+  that falls on the invoiced days, and that rounding it never lowers the company's share.
 - The order of the contradictions and the changes, and that none is listed twice.
 - The names and the contract's date beside the answers, the exact count of conditions that's shown for
   an `all` test, the total that a score is out of, and which reason a refusal gives.
-- Reading the files, writing the report and the JSON, and the exit codes.
+- Reading the files, writing the report and the JSON, what `--drift` lists, and the exit codes.
 
 Generated records and rules go through `assess`, and every field of the result is compared with
 [a plain model](src/status/model.tests) that walks the calendar a day at a time. test/large.py runs
-the command on 1.3 million logged days.
+the command on 1.3 million logged days, with and without a stretch.
 
 The limits on the input, such as that a period can't end before it starts, are checked at run time.
 So is any arithmetic that isn't proved to fit, and it isn't proved that the library never panics.

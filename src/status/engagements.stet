@@ -104,6 +104,27 @@ fn other_income_during(span: Span, freelancer: Freelancer) -> List<Invoice> {
 // Returns the last `days` calendar days as an engagement of their own, with the records that touch
 // them, or none if this one spans no more than that.
 pub fn Engagement.last_days(self, days: Positive) -> Engagement? {
+  claim (result is none) == (@span.last - @span.first < days)
+  claim if result is some(recent) {
+    recent.span.last == @span.last and recent.span.last - recent.span.first + 1 == days
+  }
+
+  // It has every record that hadn't ended before its first day, and no other.
+  claim if result is some(recent) {
+    first_day = Date.from_day_number(recent.span.first)
+    recent.contracts == @contracts.filter(contract => first_day <= (contract.to else first_day))
+      and recent.invoices == @invoices.filter(invoice => first_day <= invoice.to)
+      and recent.other_income == @other_income.filter(other => first_day <= other.to)
+      and recent.work_logs == @work_logs.filter(log => first_day <= log.date)
+      and recent.answers == @answers.filter(given => first_day <= given.about)
+  }
+
+  // Each of its days that any of the whole's records engage counts once, and no other.
+  claim if result is some(recent) {
+    recent.engaged_days
+      == range_list(recent.span.first, recent.span.last + 1).count(day => @has_work_on(day))
+  }
+
   if @span.size() <= days { return none }
 
   span = Span { first: @span.last - days + 1, last: @span.last }
@@ -118,9 +139,21 @@ pub fn Engagement.last_days(self, days: Positive) -> Engagement? {
     work_logs: @work_logs.filter(log => from <= log.date),
   }
 
+  engaged = own.engaged_spans(to)
+  proof spans.counts_days_where(
+    engaged,
+    span.first,
+    span.last + 1,
+    day => own.is_engaged_on(day, to),
+  )
+  proof count_same(
+    range_list(span.first, span.last + 1),
+    day => own.is_engaged_on(day, to),
+    day => @has_work_on(day),
+  )
   Engagement {
     span,
-    engaged_days: spans.count_days(own.engaged_spans(to), span),
+    engaged_days: spans.count_days(engaged, span),
     contracted_days: spans.count_days(own.contracted_spans(to), span),
     contracts: own.contracts,
     invoices: own.invoices,
@@ -128,6 +161,15 @@ pub fn Engagement.last_days(self, days: Positive) -> Engagement? {
     work_logs: own.work_logs,
     answers: @answers.filter(given => from <= given.about),
   }
+}
+
+spec fn Engagement.has_work_on(self, day: Int) -> Bool {
+  is_contracted = any contract in @contracts {
+    contract.from.day_number() <= day and if contract.to is some(to) { day <= to.day_number() }
+  }
+
+  is_invoiced = any one in @invoices { one.from.day_number() <= day <= one.to.day_number() }
+  is_contracted or is_invoiced or any log in @work_logs { log.date.day_number() == day }
 }
 
 // `status.assess` refuses any invoice, log or answer that's in none.

@@ -1,14 +1,16 @@
 // Applies the lawyer's rules to one engagement.
 pub module
 
+part proofs/verdicts
+
 import json { Json }
 import ./changes { Change }
 import ./engagements { Engagement }
 import ./factors { Factor }
-import ./findings { Finding, Practice }
+import ./findings { Basis, Comparison, Finding, Leaning, Practice }
 import ./records { Contract }
 import ./rules { Band, Rules, Test, more_factors_never_help }
-import ./stretches { Stretch }
+import ./stretches { Stretch, open_factors }
 
 pub data Verdict {
   // Factors that are unknown count toward employment here.
@@ -51,17 +53,22 @@ pub fn judge(engagement: Engagement, rules: Rules) -> Verdict {
   claim result.stretch == Stretch.of(engagement, result.practice, rules)
 
   // A factor is left out of the tests only if practice shows that it didn't hold.
-  claim result.band == rules.band(not_ruled_out(result.practice, result.stretch, rules))
+  claim result.band == rules.band(counted(result.findings))
+  claim every factor: Factor {
+    counted(result.findings).has(factor)
+      == not is_ruled_out(factor, result.practice, result.stretch, rules)
+  }
 
   // The tests' results and the changes start from those same factors.
-  claim result.tests
-    == rules.tests.map(test => run(test, not_ruled_out(result.practice, result.stretch, rules)))
-  claim result.changes == changes.find(rules, not_ruled_out(result.practice, result.stretch, rules))
+  claim result.tests == rules.tests.map(test => run(test, counted(result.findings)))
+  claim result.changes == changes.find(rules, counted(result.findings))
 
   // No contract term overrides practice, or stands in for it as evidence of independence.
   claim result.findings.map(finding => finding.factor) == Factor.all
   claim every finding in result.findings {
-    follows_practice(finding, result.practice, result.stretch, engagement.contracts, rules)
+    in_whole = result.practice.shows(finding.factor, rules)
+    in_stretch = result.stretch?.practice.shows(finding.factor, rules)
+    follows_practice(finding, in_whole, in_stretch, result.stretch, engagement.contracts)
   }
 
   // The second band leaves out just the unknown factors, and is never the more serious of the two.
@@ -70,19 +77,27 @@ pub fn judge(engagement: Engagement, rules: Rules) -> Verdict {
   )
   claim result.band_without_unknowns.severity <= result.band.severity
 
-  // The lemmas below say what these two mean for a user.
+  // Where there's a stretch, a factor shows independence only if both it and the whole show that.
   claim every finding in result.findings {
-    finding == decide(finding.factor, result.practice, result.stretch, engagement.contracts, rules)
+    in_whole = result.practice.shows(finding.factor, rules)
+    in_stretch = result.stretch?.practice.shows(finding.factor, rules)
+    (finding.points_to == :independence)
+      == (in_whole == false and (result.stretch is none or in_stretch == false))
   }
 
-  claim result.contradictions == contradictions(engagement, result.practice, result.stretch, rules)
+  claim every finding in result.findings {
+    lists_contradicted(finding, engagement.contracts, result.stretch)
+  }
+
+  // The lemmas below say what this means for a user.
+  claim result.contradictions == contradictions(engagement, result.findings, result.stretch)
 
   practice = Practice.of(engagement, rules)
   stretch = Stretch.of(engagement, practice, rules)
-  found = Factor.all.map(factor => decide(factor, practice, stretch, engagement.contracts, rules))
+  found = decide_all(practice, stretch, engagement.contracts, rules)
   against = Factor.all.filter(factor => found[Int(factor)].points_to != :independence)
   established = Factor.all.filter(factor => found[Int(factor)].points_to == :employment)
-  prove against == not_ruled_out(practice, stretch, rules)
+  prove against == counted(found)
   proof more_factors_never_help(rules, established, against)
   Verdict {
     band: rules.band(against),
@@ -90,10 +105,33 @@ pub fn judge(engagement: Engagement, rules: Rules) -> Verdict {
     practice,
     stretch,
     tests: rules.tests.map(test => run(test, against)),
-    contradictions: contradictions(engagement, practice, stretch, rules),
+    contradictions: contradictions(engagement, found, stretch),
     findings: found,
     changes: changes.find(rules, against),
   }
+}
+
+fn decide_all(
+  whole: Practice,
+  stretch: Stretch?,
+  contracts: [Contract],
+  rules: Rules,
+) -> List<Finding> {
+  claim result.size == Factor.all.size
+  claim result.map(finding => finding.factor) == Factor.all
+  claim every finding in result {
+    in_stretch = stretch?.practice.shows(finding.factor, rules)
+    follows_practice(finding, whole.shows(finding.factor, rules), in_stretch, stretch, contracts)
+  }
+
+  claim every finding in result {
+    (finding.points_to == :independence) == is_ruled_out(finding.factor, whole, stretch, rules)
+  }
+
+  claim every finding in result { lists_contradicted(finding, contracts, stretch) }
+  claim every factor: Factor { result[Int(factor)].factor == factor }
+
+  Factor.all.map(factor => decide(factor, whole, stretch, contracts, rules))
 }
 
 fn decide(
@@ -103,54 +141,62 @@ fn decide(
   contracts: [Contract],
   rules: Rules,
 ) -> Finding {
-  claim result.factor == factor and follows_practice(result, whole, stretch, contracts, rules)
+  claim result.factor == factor and lists_contradicted(result, contracts, stretch)
+  claim follows_practice(
+    result,
+    whole.shows(factor, rules),
+    stretch?.practice.shows(factor, rules),
+    stretch,
+    contracts,
+  )
+  claim (result.points_to == :independence) == is_ruled_out(factor, whole, stretch, rules)
 
   in_whole = whole.shows(factor, rules)
   recent = stretch else return findings.decide(factor, in_whole, contracts)
   recent.decide(factor, in_whole, contracts, rules)
 }
 
-// The practice that decides the factor stands. If it shows nothing, one of the contracts that
-// are compared with it is enough to admit the factor.
+// The practice that decides the factor stands. If it shows nothing, one of the contracts that are
+// compared with it is enough to admit the factor.
 spec fn follows_practice(
   finding: Finding,
-  whole: Practice,
+  in_whole: Bool?,
+  in_stretch: Bool?,
   stretch: Stretch?,
   contracts: [Contract],
-  rules: Rules,
 ) -> Bool {
-  is_recent = stretch_decides(finding.factor, whole, stretch, rules)
-  shown = practice_of(is_recent, finding.factor, whole, stretch, rules)
+  opaque
+  basis: Basis = match in_stretch {
+    some(held) => if held and in_whole != true { :recent_practice } else { :whole }
+    none => if stretch is not none and in_whole == false { :stale_evidence } else { :whole }
+  }
+
+  shown = if basis == :whole { in_whole } else { in_stretch }
   is_admitted = any contract in contracts {
-    contract.terms.say(finding.factor) == true and (not is_recent or ran_in(contract, stretch))
+    contract.terms.say(finding.factor) == true and (basis == :whole or ran_in(contract, stretch))
   }
 
-  finding.in_practice == shown and match shown {
-    some(held) => finding.points_to == if held { :employment } else { :independence }
-    none => finding.points_to == if is_admitted { :employment } else { :unknown }
+  leaning: Leaning = match shown {
+    some(held) => if held { :employment } else { :independence }
+    none => if is_admitted { :employment } else { :unknown }
   }
+
+  finding.points_to == leaning
+    and finding.in_practice == shown
+    and finding.comparison == stretch.map(_ => Comparison { in_whole, in_stretch, basis })
 }
 
-spec fn stretch_decides(factor: Factor, whole: Practice, stretch: Stretch?, rules: Rules) -> Bool {
-  recent = stretch else return false
-  match recent.practice.shows(factor, rules) {
-    some(held) => held and whole.shows(factor, rules) != true
-    none => whole.shows(factor, rules) == false
+// The finding names each contract whose term is contradicted, and no other.
+spec fn lists_contradicted(finding: Finding, contracts: [Contract], stretch: Stretch?) -> Bool {
+  opaque
+  has_each = every contract in contracts {
+    if contradicts(contract, finding, stretch) { finding.contradicted_contracts.has(contract.id) }
   }
-}
 
-// What the stretch's practice shows if `is_recent`, and otherwise what the whole's does.
-spec fn practice_of(
-  is_recent: Bool,
-  factor: Factor,
-  whole: Practice,
-  stretch: Stretch?,
-  rules: Rules,
-) -> Bool? {
-  if is_recent and stretch is some(recent) {
-    recent.practice.shows(factor, rules)
-  } else {
-    whole.shows(factor, rules)
+  has_each and every id in finding.contradicted_contracts {
+    any contract in contracts {
+      contract.id == id and contradicts(contract, finding, stretch)
+    }
   }
 }
 
@@ -161,17 +207,18 @@ spec fn ran_in(contract: Contract, stretch: Stretch?) -> Bool {
 
 // It takes both the whole and any stretch to rule a factor out.
 pub spec fn is_ruled_out(factor: Factor, whole: Practice, stretch: Stretch?, rules: Rules) -> Bool {
-  whole.shows(factor, rules) == false
-    and if stretch is some(recent) { recent.practice.shows(factor, rules) == false }
+  not open_factors(whole, rules).has(factor)
+    and if stretch is some(recent) { not open_factors(recent.practice, rules).has(factor) }
 }
 
-pub spec fn not_ruled_out(whole: Practice, stretch: Stretch?, rules: Rules) -> [Factor] {
+// The factors that count toward employment.
+pub spec fn counted(found: [Finding]) -> [Factor] {
   claim result.size <= Factor.all.size
   claim every factor: Factor {
-    result.has(factor) == not is_ruled_out(factor, whole, stretch, rules)
+    result.has(factor) == (found.get(Int(factor))?.points_to != :independence)
   }
 
-  Factor.all.filter(factor => not is_ruled_out(factor, whole, stretch, rules))
+  Factor.all.filter(factor => found.get(Int(factor))?.points_to != :independence)
 }
 
 // This holds in whichever renewal the term stands.
@@ -179,54 +226,81 @@ pub proof fn contradicted_terms_are_reported(
   engagement: Engagement,
   rules: Rules,
   contract: Contract,
-  factor: Factor,
+  finding: Finding,
 ) {
-  spec verdict = judge(engagement, rules)
-
   require engagement.contracts.has(contract)
-
-  claim if contradicts(contract, factor, verdict.practice, verdict.stretch, rules) {
+  claim if judge(engagement, rules) returns verdict
+      and verdict.findings.has(finding)
+      and contradicts(contract, finding, verdict.stretch) {
     any one in verdict.contradictions {
-      one is :term(term)
-        and term.factor == factor
-        and term.contracts.has(contract.id)
-        and reports(term, contract, verdict.practice, verdict.stretch, rules)
+      one is :term(term) and names(term, contract, finding, verdict.stretch)
+    }
+  }
+
+  if judge(engagement, rules) returns verdict {
+    prove verdict.contradictions == contradictions(engagement, verdict.findings, verdict.stretch)
+    prove every one in verdict.findings {
+      is_reported(one, engagement.contracts, verdict.stretch, verdict.contradictions)
+    }
+
+    if verdict.findings.has(finding) {
+      prove is_reported(finding, engagement.contracts, verdict.stretch, verdict.contradictions)
+    }
+  }
+}
+
+spec fn is_reported(
+  finding: Finding,
+  contracts: [Contract],
+  stretch: Stretch?,
+  listed: [Contradiction],
+) -> Bool {
+  opaque
+  every contract in contracts {
+    if contradicts(contract, finding, stretch) {
+      any one in listed {
+        one is :term(term) and names(term, contract, finding, stretch)
+      }
     }
   }
 }
 
 // A term is compared with the stretch's practice if the stretch decides its factor, and the
 // contract ran in it. Any other is compared with the whole's.
-spec fn contradicts(
-  contract: Contract,
-  factor: Factor,
-  whole: Practice,
-  stretch: Stretch?,
-  rules: Rules,
-) -> Bool {
-  is_recent = stretch_decides(factor, whole, stretch, rules) and ran_in(contract, stretch)
-  practice_of(is_recent, factor, whole, stretch, rules) is some(held)
-    and contract.terms.say(factor) == (not held)
+spec fn is_recent_term(contract: Contract, finding: Finding, stretch: Stretch?) -> Bool {
+  finding.comparison is some(both) and both.basis != :whole and ran_in(contract, stretch)
 }
 
-// The contract's term is contradicted in the way that `term` says, and by the practice that it
-// says.
-spec fn reports(
+spec fn contradicts(contract: Contract, finding: Finding, stretch: Stretch?) -> Bool {
+  opaque
+  shown = if finding.comparison is some(both) and both.basis != :whole and stretch is not none {
+    if ran_in(contract, stretch) { both.in_stretch } else { both.in_whole }
+  } else {
+    finding.in_practice
+  }
+
+  shown is some(held) and contract.terms.say(finding.factor) == (not held)
+}
+
+// `term` lists the contract, and says rightly which way it's contradicted, and by which practice.
+spec fn names(
   term: ContradictedTerm,
   contract: Contract,
-  whole: Practice,
+  finding: Finding,
   stretch: Stretch?,
-  rules: Rules,
 ) -> Bool {
-  is_recent = stretch_decides(term.factor, whole, stretch, rules) and ran_in(contract, stretch)
-  contradicts(contract, term.factor, whole, stretch, rules)
+  opaque
+  term.factor == finding.factor
+    and term.contracts.has(contract.id)
     and contract.terms.say(term.factor) == (not term.in_practice)
-    and if stretch is none { term.is_recent is none } else { term.is_recent == is_recent }
+    and term.is_recent == stretch.map(_ => is_recent_term(contract, finding, stretch))
 }
 
 pub proof fn uncontracted_work_is_reported(engagement: Engagement, rules: Rules) {
   require engagement.engaged_days > engagement.contracted_days
-  claim any one in judge(engagement, rules).contradictions { one is :no_contract(_) }
+  claim if judge(engagement, rules) returns verdict {
+    any one in verdict.contradictions { one is :no_contract(_) }
+  }
 }
 
 pub proof fn reported_contradictions_are_real(
@@ -243,20 +317,24 @@ pub proof fn reported_contradictions_are_real(
   }
 
   claim if reported is :term(term) {
-    is_real(term, engagement.contracts, verdict.practice, verdict.stretch, rules)
+    any finding in verdict.findings {
+      is_real(term, finding, engagement.contracts, verdict.stretch)
+    }
   }
 }
 
 spec fn is_real(
   term: ContradictedTerm,
+  finding: Finding,
   contracts: [Contract],
-  whole: Practice,
   stretch: Stretch?,
-  rules: Rules,
 ) -> Bool {
+  opaque
   not term.contracts.is_empty() and every id in term.contracts {
     any contract in contracts {
-      contract.id == id and reports(term, contract, whole, stretch, rules)
+      contract.id == id
+        and contradicts(contract, finding, stretch)
+        and names(term, contract, finding, stretch)
     }
   }
 }
@@ -265,13 +343,44 @@ spec fn is_real(
 pub proof fn silence_never_helps(engagement: Engagement, rules: Rules, truth: [Factor]) {
   spec verdict = judge(engagement, rules)
 
+  require judge(engagement, rules) returns _
   require every factor in truth {
     not is_ruled_out(factor, verdict.practice, verdict.stretch, rules)
   }
 
   claim rules.band(truth).severity <= verdict.band.severity
 
-  more_factors_never_help(rules, truth, not_ruled_out(verdict.practice, verdict.stretch, rules))
+  more_factors_never_help(rules, truth, counted(verdict.findings))
+}
+
+pub proof fn no_band_is_below_either_alone(engagement: Engagement, rules: Rules) {
+  spec verdict = judge(engagement, rules)
+
+  claim if verdict.stretch is some(recent) {
+    verdict.band.severity >= max(recent.whole_band.severity, recent.stretch_band.severity)
+  }
+
+  against = counted(verdict.findings)
+  if verdict.stretch is some(recent) {
+    more_factors_never_help(rules, open_factors(verdict.practice, rules), against)
+    more_factors_never_help(rules, open_factors(recent.practice, rules), against)
+  }
+}
+
+// Asking for recent practice can't clear anyone, and the whole alone gets the band that it would
+// have had without asking.
+pub proof fn recent_days_never_lower_a_band(engagement: Engagement, rules: Rules) {
+  spec verdict = judge(engagement, rules)
+  spec without = judge(engagement, Rules { ..rules, recent_days: none })
+
+  claim without.band == (verdict.stretch?.whole_band else verdict.band)
+  claim without.band.severity <= verdict.band.severity
+
+  prove without.practice == verdict.practice and without.stretch is none
+  the_whole_decides_alone(engagement, Rules { ..rules, recent_days: none })
+  the_whole_ignores_recent_days(verdict.practice, rules)
+  if verdict.stretch is none { the_whole_decides_alone(engagement, rules) }
+  no_band_is_below_either_alone(engagement, rules)
 }
 
 // `changed` is any engagement whose practice rules out what today's does, and the change's factors.
@@ -283,8 +392,8 @@ pub proof fn a_change_gives_its_band(
 ) {
   spec before = judge(today, rules)
   spec after = judge(changed, rules)
-  spec against = not_ruled_out(before.practice, before.stretch, rules)
-  spec left = not_ruled_out(after.practice, after.stretch, rules)
+  spec against = counted(before.findings)
+  spec left = counted(after.findings)
 
   require before.changes.has(change)
   require every factor: Factor {
@@ -331,40 +440,55 @@ fn run(test: Test, against: [Factor]) -> TestResult {
 
 fn contradictions(
   engagement: Engagement,
-  whole: Practice,
+  found: [Finding],
   stretch: Stretch?,
-  rules: Rules,
 ) -> List<Contradiction> {
+  claim if engagement.engaged_days > engagement.contracted_days {
+    any one in result { one is :no_contract(_) }
+  }
+
+  claim every finding in found { is_reported(finding, engagement.contracts, stretch, result) }
+
+  claim every one in result {
+    match one {
+      :no_contract(work) =>
+        work.days > 0 and work.days == engagement.engaged_days - engagement.contracted_days
+      :term(term) => any finding in found { is_real(term, finding, engagement.contracts, stretch) }
+    }
+  }
+
   var all = List<Contradiction>()
   days = engagement.engaged_days - engagement.contracted_days
   if days > 0 { all.push(:no_contract(UncontractedWork { days })) }
 
-  for factor in Factor.all {
-    for term in contradicted_terms(factor, whole, stretch, engagement.contracts, rules) {
-      all.push(:term(term))
-    }
+  for finding in found {
+    terms = contradicted_terms(finding, engagement.contracts, stretch)
+    all.append(terms.map(term => Contradiction.term(term)))
   }
 
   all
 }
 
-// Where the stretch decides, the contracts that ended before it are still compared with the whole.
 fn contradicted_terms(
-  factor: Factor,
-  whole: Practice,
-  stretch: Stretch?,
+  finding: Finding,
   contracts: [Contract],
-  rules: Rules,
+  stretch: Stretch?,
 ) -> List<ContradictedTerm> {
-  in_whole = whole.shows(factor, rules)
-  recent = stretch else return compare(factor, in_whole, contracts, is_recent: none)
-  in_stretch = recent.practice.shows(factor, rules)
-  if stretches.basis_of(in_whole, in_stretch) == :whole {
-    return compare(factor, in_whole, contracts, is_recent: false)
+  claim every term in result { is_real(term, finding, contracts, stretch) }
+  claim every contract in contracts {
+    if contradicts(contract, finding, stretch) {
+      any term in result { names(term, contract, finding, stretch) }
+    }
   }
 
-  compare(factor, in_whole, recent.earlier_contracts(contracts), is_recent: false)
-    + compare(factor, in_stretch, recent.own_contracts(contracts), is_recent: true)
+  factor = finding.factor
+  recent = stretch else return compare(factor, finding.in_practice, contracts, is_recent: none)
+  if finding.comparison is some(both) and both.basis != :whole {
+    compare(factor, both.in_whole, recent.earlier_contracts(contracts), is_recent: false)
+      + compare(factor, both.in_stretch, recent.own_contracts(contracts), is_recent: true)
+  } else {
+    compare(factor, finding.in_practice, contracts, is_recent: false)
+  }
 }
 
 // Returns one contradiction that names all the contracts which say the opposite, if any do.
@@ -374,6 +498,24 @@ fn compare(
   contracts: [Contract],
   is_recent: Bool?,
 ) -> List<ContradictedTerm> {
+  claim every term in result {
+    term.factor == factor
+      and shown == term.in_practice
+      and term.is_recent == is_recent
+      and not term.contracts.is_empty()
+      and every id in term.contracts {
+        any contract in contracts {
+          contract.id == id and contract.terms.say(factor) == (not term.in_practice)
+        }
+      }
+  }
+
+  claim every contract in contracts {
+    if shown is some(held) and contract.terms.say(factor) == (not held) {
+      any term in result { term.contracts.has(contract.id) }
+    }
+  }
+
   in_practice = shown else return []
   ids = findings.decide(factor, in_practice, contracts).contradicted_contracts
   if ids.is_empty() { return [] }

@@ -31,10 +31,28 @@ proof fn own_answers_are_heeded(
 
   verdict = assessed.verdict
   prove every factor: Factor {
-    shows_independence(verdict, factor) == (verdict.practice.shows(factor, rules) == false)
+    in_stretch = verdict.stretch?.practice.shows(factor, rules)
+    shows_independence(verdict, factor)
+      == (verdict.practice.shows(factor, rules) == false
+        and (verdict.stretch is none or in_stretch == false))
   } by {
     prove verdict.findings.map(finding => finding.factor)[Int(factor)] == factor
     prove verdict.findings[Int(factor)].factor == factor
+  }
+
+  if verdict.stretch is some(recent)
+      and rules.recent_days is some(days)
+      and engagement.last_days(days) is some(own) {
+    prove recent.from == Date.from_day_number(own.span.first)
+    prove own.answers == engagement.answers.filter(given => recent.from <= given.about)
+    prove own.contracts
+      == engagement.contracts.filter(contract => not contract.ended_before(recent.from))
+    practice = Practice.of(own, rules)
+    prove recent.practice.shows(:supervision, rules) == practice.shows(:supervision, rules)
+    prove recent.practice.shows(:company_equipment, rules)
+      == practice.shows(:company_equipment, rules)
+    prove recent.practice.shows(:personal_service, rules)
+      == practice.shows(:personal_service, rules)
   }
 
   prove follows_answers(verdict, engagement.answers, engagement.contracts)
