@@ -244,7 +244,6 @@ pub proof fn recent_days_never_lower_a_band(engagement: Engagement, rules: Rules
   claim without.band == (verdict.stretch?.whole_band else verdict.band)
   claim without.band.severity <= verdict.band.severity
 
-  prove without.practice == verdict.practice and without.stretch is none
   the_whole_decides_alone(engagement, Rules { ..rules, recent_days: none })
   the_whole_ignores_recent_days(verdict.practice, rules)
   if verdict.stretch is none { the_whole_decides_alone(engagement, rules) }
@@ -276,6 +275,10 @@ pub proof fn a_change_gives_its_band(
 pub proof fn a_way_to_contractor_is_offered(engagement: Engagement, rules: Rules) {
   require judge(engagement, rules).band != :contractor
   claim any change in judge(engagement, rules).changes { change.band == :contractor }
+
+  // Naming the search that the changes came from saves the prover a long search of its own.
+  offered = changes.find(rules, counted(judge(engagement, rules).findings))
+  prove any change in offered { change.band == :contractor }
 }
 
 fn run(test: Test, against: [Factor]) -> TestResult {

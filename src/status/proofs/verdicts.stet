@@ -20,8 +20,4 @@ proof fn the_whole_ignores_recent_days(practice: Practice, rules: Rules) {
   spec unasked = open_factors(practice, plain)
 
   claim plain.band(unasked) == rules.band(asked)
-
-  prove plain.band(unasked) == rules.band(unasked)
-  more_factors_never_help(rules, asked, unasked)
-  more_factors_never_help(rules, unasked, asked)
 }
