@@ -41,7 +41,7 @@ Evidence that points to employment stands, however little it covers.
 **In an answer's `about`, give the latest day of the engagement that the answer is true of.** If
 nobody says yes, and every no is about a day before the first contract that admits the factor, those
 answers aren't evidence, and the factor is employment by contract. One no about that contract's
-start, or a later day, counts for the whole engagement.
+start, or a later day, counts for the whole engagement, though it can go stale, as below.
 
 ## Recent practice
 Two years of freelancing can outweigh a last year as staff. So if the rules have `recent_days`, an
