@@ -1,11 +1,11 @@
 # Notes
 
 ## Open questions about the spec
-- **Should `--drift` also list someone whose band only unknown factors had already raised?** It goes
-  by the band in which unknown factors count, as the ticket says. So if the whole alone is "employee
-  for now" because nobody answered the questions, a year of fixed hours for one client can't raise
-  it, and they aren't listed. The full report shows them. We could also compare the bands without
-  unknowns.
+- **Should a contract that begins after a long break bring a warning of its own?** The ticket on
+  warnings adds up the days of every contract. Rules 2 and 3 outrank that, so a day that two contracts
+  share counts once, and the count stops at a break of at least the gap. What follows is another
+  engagement, which has no factors yet to give a band. So even if it would reach `min_days` alone,
+  there's no warning until it has begun.
 
 ## Rules that must always hold
 1. What really happened outranks any contract term that contradicts it, and the contradiction is
@@ -25,6 +25,9 @@
 11. Where there's a stretch, a factor shows independence only if both the whole and the stretch show
     it. So a good recent stretch never wipes out earlier employment.
 12. No engagement's band is lower than its whole or its stretch would get alone.
+13. A warning of continuity never changes today's band, factors or suggested changes.
+14. A warning's day is after `as_of`, and is a day of one of the freelancer's contracts.
+15. A warning's band is never lower than today's.
 
 ## Other rules
 - A contract alone can't show independence. A term that points to employment stands until practice
@@ -42,14 +45,21 @@
 - In the stretch, a no is set aside if it's from before the first of the stretch's own contracts to
   admit the factor. That can make the whole's independence stale.
 - An engagement has drifted if its band is higher than the whole alone gives, even if that's only
-  because evidence is stale.
+  because evidence is stale. `--drift` goes by the band in which unknown factors count, so it never
+  lists someone who is already "employee for now" on the whole alone.
 - The free days between two renewals don't count toward continuity.
 - A break is the number of free days between two periods, so back-to-back contracts are 0 apart.
 - Any `renewal_gap_days` is accepted. Under 3, work that's only logged becomes a new engagement after
   each weekend, or at 0, every day.
 - Work that's logged or invoiced outside every contract can close a break, or be an engagement of
   its own, and is reported as a contradiction.
-- A contract that starts after `as_of` is ignored, and a freelancer with no engagement isn't listed.
+- A contract that starts after `as_of` isn't listed, and only its dates count, toward a warning. A
+  freelancer with no engagement isn't listed, and so gets no warning.
+- A freelancer's latest engagement gets a warning if it's short of `min_days`, and contracted days
+  after `as_of` will bring it there by 9999-12-31. The warning gives that day, and the band with
+  continuity and today's other factors, even if that's today's band.
+- For a warning, an invoice's days after `as_of` neither count nor shorten a break. A break that's
+  under way on `as_of` is measured from the engagement's last day, which may be logged or invoiced.
 - The records are refused if a log or an invoice starts after `as_of`, if answers are about a day in
   no engagement, or if two freelancers have the same id, ignoring case and surrounding spaces.
 - A time of "24:00" is refused, and has to be written as "00:00".
