@@ -107,6 +107,26 @@ pub fn count_days(spans: [Span], period: Span) -> Int {
   count
 }
 
+// Returns the `n`th covered day after `start`, or none if the spans run out first. A break that
+// `join` wouldn't cross ends them too.
+pub fn nth_day_after(spans: [Span], start: DayNumber, n: Int, gap: Size) -> DayNumber? {
+  require n >= 1
+
+  var left = n, last = start  // The days up to `last` have been dealt with.
+  for span in spans.sorted_by(span => span.first) {
+    if span.last <= last { continue }
+    if span.first - last - 1 >= gap { return none }
+
+    first = max(span.first, last + 1)
+    size = span.last - first + 1
+    if left <= size { return first + left - 1 }
+    left -= size
+    last = span.last
+  }
+
+  none
+}
+
 pub proof fn counts_days_where(spans: [Span], from: Int, to: Int, wanted: fn(Int) -> Bool) {
   require every day: Int { covers(spans, day) == wanted(day) }
   decreases to - from

@@ -16,6 +16,23 @@ test "with a gap of 0, only spans that share a day join" {
 expect join([], 30).is_empty()
 expect count_days([days(1, 10), days(10, 20), days(1, 10), days(25, 99)], days(1, 30)) == 26
 
+test "counting on skips free days, and counts a shared day once" {
+  spans = [days(21, 30), days(1, 12), days(15, 25), days(16, 17)]
+  expect [1, 2, 3, 18, 19].map(n => nth_day_after(spans, 10, n, 30)) == [11, 12, 15, 30, none]
+  expect nth_day_after(spans, 10, Int.max_value(), 30) is none
+}
+
+test "counting on stops at a break of the gap" {
+  expect nth_day_after([days(40, 50)], 10, 1, 30) == 40
+  expect nth_day_after([days(41, 50)], 10, 1, 30) is none
+}
+
+test "with a gap of 0, counting goes on only through spans that share a day" {
+  spans = [days(1, 5), days(5, 6), days(7, 9)]
+  expect nth_day_after(spans, 3, 3, 0) == 6
+  expect nth_day_after(spans, 3, 4, 0) is none
+}
+
 type Start = Int where 0 <= it < 40
 type Few = Int where 0 <= it <= 6
 
