@@ -32,12 +32,12 @@ pub data DrawnFreelancer {
 } where contracts.size <= 5, invoices.size <= 3, other_income.size <= 3, work_logs.size <= 8
 
 // None of these records should be refused.
-pub fn records_of(people: [DrawnFreelancer], last_day: LastDay) -> Records {
+pub fn records_of(people: [DrawnFreelancer], last_day: Int) -> Records {
   freelancers = List.filled_by(people.size, at => people[at].freelancer(at, last_day))
   Records { as_of: day(last_day), freelancers }
 }
 
-fn DrawnFreelancer.freelancer(self, number: Int, last_day: LastDay) -> Freelancer {
+fn DrawnFreelancer.freelancer(self, number: Int, last_day: Int) -> Freelancer {
   var made = Freelancer {
     id: "F{number}",
     name: "Name {number}",

@@ -12,21 +12,59 @@ import ./rules { Band, FixedHoursRule, Rules, Test }
 import ./status { Assessment }
 import ./stretches { Stretch }
 import ./verdicts { ContradictedTerm, Contradiction, TestResult, UncontractedWork, Verdict }
+import ./warnings { Warning }
 
 // `calendar` has every day from the earliest record to `as_of`. The changes are in no set order.
 pub fn assessments(freelancer: Freelancer, calendar: [Date], rules: Rules) -> List<Assessment> {
-  engaged_days(freelancer, calendar, rules.renewal_gap_days).map(days => {
+  runs = engaged_days(freelancer, calendar, rules.renewal_gap_days)
+  runs.map(days => {
     (from, to) = (days[0], days[days.size - 1])
     own = records_within(freelancer, from, to)
+    verdict = verdict_on(own, days, rules)
+    as_of = calendar[calendar.size - 1]
+    ahead = if runs.last() == days {
+      warning_for(freelancer, days, verdict, as_of, rules)
+    } else {
+      none
+    }
+
     Assessment {
       freelancer: own.id,
       name: own.name,
       from,
       to,
       contracts: own.contracts.map(contract => contract.id),
-      verdict: verdict_on(own, days, rules),
+      verdict,
+      ahead,
     }
   })
+}
+
+// Goes on from the engagement's last day, until it has continuity or a break has ended it.
+fn warning_for(
+  freelancer: Freelancer,
+  days: [Date],
+  verdict: Verdict,
+  as_of: Date,
+  rules: Rules,
+) -> Warning? {
+  if verdict.findings[0].points_to != :independence { return none }
+
+  var day = days[days.size - 1], count = days.size, free_days = 0
+  while count < rules.continuity.min_days {
+    day = try day.plus_days(1)
+    running = freelancer.contracts.filter(one => day > as_of and runs_on(one, day))
+    if free_days >= rules.renewal_gap_days and running.all(one => one.from == day) { return none }
+    if running.is_empty() {
+      free_days += 1
+    } else {
+      count += 1
+      free_days = 0
+    }
+  }
+
+  others = verdict.findings.filter(one => one.points_to != :independence).map(one => one.factor)
+  Warning { continuity_on: day, band: band_for(others + [Factor.continuity], rules) }
 }
 
 fn records_within(freelancer: Freelancer, from: Date, to: Date) -> Freelancer {

@@ -6,7 +6,7 @@ import time { Date, TimeOfDay }
 import ./factors { Factor }
 import ./spans { Span }
 
-// `as_of` is the day of the assessment. No later day is counted.
+// `as_of` is the day of the assessment. No later day is counted, except toward a warning.
 pub data Records { as_of: Date, freelancers: List<Freelancer> }
 
 pub data Freelancer {
@@ -82,6 +82,12 @@ pub fn Terms.say(self, factor: Factor) -> Bool? {
 
 // Returns the days for which the contract has run, or none if it has yet to start.
 pub fn Contract.span(self, as_of: Date) -> Span? { elapsed(@from, @to else as_of, as_of) }
+
+// Returns all of its days, including those to come. One with no end runs to the calendar's last.
+pub fn Contract.full_span(self) -> Span {
+  to = @to else Date { year: 9999, month: 12, day: 31 }
+  Span { first: @from.day_number(), last: to.day_number() }
+}
 
 pub fn Contract.ended_before(self, day: Date) -> Bool { @to is some(to) and to < day }
 

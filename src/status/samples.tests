@@ -91,3 +91,16 @@ pub fn improved() -> Freelancer {
     answers: [same_answers("2026-03-01", true), same_answers("2026-12-31", false)],
   }
 }
+
+// They have 361 days by the end of 2026, and have signed for 2027.
+pub fn renewed() -> Freelancer {
+  Freelancer {
+    id: "F1",
+    name: "An",
+    contracts: [
+      contract("A", "2026-01-05", "2026-12-31"),
+      contract("B", "2027-01-01", "2027-12-31"),
+    ],
+    answers: [same_answers("2026-12-01", false)],
+  }
+}

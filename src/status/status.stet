@@ -12,6 +12,7 @@ import ./findings { Practice }
 import ./records { Answers, Contract, Freelancer, Records }
 import ./rules { Rules }
 import ./verdicts { Verdict }
+import ./warnings { Warning }
 
 pub data Assessment {
   freelancer: Text,  // their id
@@ -20,6 +21,8 @@ pub data Assessment {
   to: Date,
   contracts: List<Text>,  // their ids
   verdict: Verdict,
+  // Only a freelancer's latest engagement can have this.
+  ahead: Warning? = none,
 }
 
 pub Assessment is Json
@@ -232,13 +235,24 @@ fn assess_engagements(
     own_answers_are_heeded(one, freelancer, found[at], rules)
   }
 
-  found.map(engagement => Assessment {
-    freelancer: freelancer.id,
-    name: freelancer.name,
-    from: Date.from_day_number(engagement.span.first),
-    to: Date.from_day_number(engagement.span.last),
-    contracts: engagement.contracts.map(contract => contract.id),
-    verdict: verdicts.judge(engagement, rules),
+  List.filled_by(found.size, at => {
+    engagement = found[at]
+    verdict = verdicts.judge(engagement, rules)
+    ahead = if at == found.size - 1 {
+      warnings.find(engagement, verdict.findings, freelancer.contracts, rules)
+    } else {
+      none
+    }
+
+    Assessment {
+      freelancer: freelancer.id,
+      name: freelancer.name,
+      from: Date.from_day_number(engagement.span.first),
+      to: Date.from_day_number(engagement.span.last),
+      contracts: engagement.contracts.map(contract => contract.id),
+      verdict,
+      ahead,
+    }
   })
 }
 
