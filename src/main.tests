@@ -7,6 +7,8 @@ const demo_report: Str = embed "../demo/report.txt"
 const drift_rules: Str = embed "../demo/drift-rules.json"
 const drift_records: Str = embed "../demo/drift-records.json"
 const drift_report: Str = embed "../demo/drift-report.txt"
+const ahead_records: Str = embed "../demo/ahead-records.json"
+const ahead_report: Str = embed "../demo/ahead-report.txt"
 
 fn with_demo(scene: fn()) {
   scenarios.run(
@@ -191,5 +193,50 @@ test "with no stretch, the output has nothing about one" with scenarios {
     // The demo's longest engagement spans 487 days.
     write_file("rules", samples.rules_with_recent_days("487"))
     expect run_command(command) == without
+  })
+}
+
+test "the demo of a warning prints it under the band" with scenarios {
+  with_demo(() => {
+    write_file("records", ahead_records)
+    expect run_command("rules records") == CommandResult { stdout: ahead_report }
+    expect ahead_report.lines()[1..4] == [
+      "  Band: CONTRACTOR",
+      "  Ahead: continuity on 2027-01-04, and then borderline",
+      "  Contracts: GIANG-1",
+    ]
+  })
+}
+
+test "the JSON has a warning only where there is one" with scenarios {
+  with_demo(() => {
+    expect not run_command("--json rules records").stdout.contains("ahead")
+
+    write_file("records", ahead_records)
+    document = json.parse(run_command("--json rules records").stdout)
+    ahead = document.root().item(0).at("ahead")
+    expect ["continuity_on", "band"].map(name => ahead.at(name).text())
+      == ["2027-01-04", "borderline"]
+  })
+}
+
+test "--drift prints a warning, but lists nobody because of one" with scenarios {
+  stale = Freelancer { ..samples.renewed(), answers: [samples.same_answers("2026-03-01", false)] }
+  with_freelancers([samples.renewed(), stale], () => {
+    parts = run_command("rules records").stdout.split_text("\n\n").map(part => copy part)
+    expect parts[0].contains("Ahead")
+    expect parts[1].lines()[1..3] == [
+      "  Band: EMPLOYEE for now, but contractor if no unknown factor holds",
+      "  Ahead: continuity on 2027-01-04, and then employee",
+    ]
+    expect run_command("--drift rules records") == CommandResult { stdout: parts[1] }
+  })
+}
+
+test "--drift leaves out someone whom unknown factors already make an employee" with scenarios {
+  unasked = Freelancer { ..samples.drifted(), answers: [], other_income: [] }
+  with_freelancers([unasked], () => {
+    expect run_command("rules records").stdout.contains("CHANGED")
+    expect run_command("--drift rules records").stdout == "No engagement has drifted.\n"
   })
 }

@@ -6,6 +6,7 @@ import ./status/factors { Factor }
 import ./status/findings { Basis, Finding, Practice, Replies }
 import ./status/stretches { Stretch }
 import ./status/verdicts { Contradiction, Verdict }
+import ./status/warnings { Warning }
 
 pub fn text(assessments: [Assessment]) -> Text {
   if assessments.is_empty() {
@@ -24,6 +25,7 @@ fn describe(assessed: Assessment) -> Text {
 
   line("{assessed.name} ({assessed.freelancer}), {assessed.from} to {assessed.to}")
     + line("  Band: {describe_band(verdict)}")
+    + describe_warning(assessed.ahead)
     + line("  Contracts: {contracts}")
     + describe_stretch(verdict.stretch)
     + section("Factors", factors)
@@ -46,6 +48,11 @@ fn describe_band(verdict: Verdict) -> Text {
   band = verdict.band.name.upper_ascii()
   if verdict.band_without_unknowns == verdict.band { return band }
   "{band} for now, but {verdict.band_without_unknowns.name} if no unknown factor holds"
+}
+
+fn describe_warning(ahead: Warning?) -> Text {
+  warning = ahead else return ""
+  line("  Ahead: continuity on {warning.continuity_on}, and then {warning.band.name}")
 }
 
 fn describe_stretch(stretch: Stretch?) -> Text {

@@ -32,7 +32,12 @@ test "the report has each band, finding, contradiction and change" (
   expect parts.size == max(assessments.size, 1)
   for at, one in assessments {
     verdict = one.verdict
-    lines = parts[at].lines()
+    var lines = parts[at].lines()
+    if one.ahead is some(warning) {
+      expect lines.remove(2)
+        == "  Ahead: continuity on {warning.continuity_on}, and then {warning.band.name}"
+    }
+
     (band, lower) = (verdict.band.name, verdict.band_without_unknowns.name)
     doubt: Text = if band == lower {
       ""

@@ -69,6 +69,19 @@ for assessment in assessments:
 
 assert run("--drift", "recent.json", "records.json").stdout == "No engagement has drifted.\n"
 
+# The same history falls short of a longer continuity, which 1,000 one-day renewals then bring.
+renewals = [str(DAYS[-1] + timedelta(2 * n)) for n in range(1000, 0, -1)]
+signed = history["contracts"] + [{"id": "R", "from": day, "to": day} for day in renewals]
+save("longer.json", {**rules, "continuity": {"min_days": len(DAYS) + len(renewals)}})
+save("renewed.json", {
+    "as_of": "2026-12-31",
+    "freelancers": [
+        {"id": f"F{n}", "name": "An", **history, "contracts": signed} for n in range(FREELANCERS)
+    ],
+})
+warned = f"Band: CONTRACTOR\n  Ahead: continuity on {renewals[0]}, and then employee\n"
+assert run("longer.json", "renewed.json").stdout.count(warned) == FREELANCERS
+
 missing = run("rules.json", "absent.json")
 assert (missing.returncode, missing.stdout) == (1, "")
 
