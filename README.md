@@ -55,6 +55,8 @@ The first run shows one freelancer who has drifted into staff, and one whose pra
 `--drift` prints only the engagements whose band is higher than the whole alone gives, here
 [demo/drift-report.txt](demo/drift-report.txt). It works with `--json`, and exits with 1 if the
 rules have no `recent_days`. If there are none, it prints "No engagement has drifted.", or `[]`.
+It goes by the band in which unknown factors count, so **someone who is already "employee for now" on
+the whole alone is only in the full report.**
 
 The stretch is judged by the same rules and thresholds. It has the logs and answers that are dated in
 it, and the contracts that ran on any of its days. Income is compared on its invoiced days, and
@@ -74,6 +76,28 @@ its factors to show independence in both the whole and the stretch. The report a
 the whole alone and of the stretch alone, with unknown factors counting toward employment. The
 engagement's band can be higher than either.
 
+## A warning before continuity
+A renewal that's already signed can bring continuity a few days after the report. So a freelancer's
+latest engagement gets a warning if it's short of `min_days`, and their contracts will take it there.
+
+    tmp/main demo/rules.json demo/ahead-records.json
+
+That prints [demo/ahead-report.txt](demo/ahead-report.txt), which has this line under the band.
+
+    Ahead: continuity on 2027-01-04, and then borderline
+
+The count starts from the days that continuity has today, and adds the contracted days after `as_of`
+until it reaches `min_days`. If it hasn't by 9999-12-31, there's no warning.
+- A contract with no end runs on, and a day that two contracts share counts once.
+- An invoice's days after `as_of` add nothing, and don't shorten a break.
+- The count stops at a break of at least `renewal_gap_days`. **A contract after such a break is
+  another engagement, and brings no warning until it has begun.**
+
+The band is the one that the engagement would get with continuity, if every other factor stayed as
+it's decided today. Unknown factors count toward employment, and the warning is given even if that's
+today's band. Nothing else in the report changes. A contract that hasn't begun isn't listed, and its
+terms count for nothing.
+
 ## The input
 Both files are JSON. Unknown names are refused, and every period includes both of its ends.
 
@@ -86,7 +110,7 @@ gives is the engagement's.
 - A `weighted` test adds up the whole-number `weights` of the factors that hold, and compares them
   with `employee_at` and an optional `borderline_at`.
 
-**Records** ([demo/records.json](demo/records.json)) have `as_of`, the last day that counts, and
+**Records** ([demo/records.json](demo/records.json)) have `as_of`, the day of the assessment, and
 `freelancers`. Each of those has an `id`, a `name` and any of these lists.
 
 | List | Fields | Optional fields |
@@ -121,7 +145,8 @@ assessments, whose fields are in [status.stet](src/status/status.stet) and
 [verdicts.stet](src/status/verdicts.stet). Totals of dong are in quotes there. Where independence
 rested on too little evidence, a verdict's `practice` has `thin_hours` or `thin_income`, with
 `covered_days` and `out_of`. Where noes were set aside, their question has `before_contract`, which
-is that contract's start.
+is that contract's start. Where there's a warning, the assessment has `ahead`, with `continuity_on`
+and `band`.
 
 These fields are there only if the engagement has a stretch. The verdict's `practice` is still the
 whole's, and `verdict.has_drifted()` says whether `--drift` would list it.
@@ -189,7 +214,7 @@ These hold for any rules and records that are given to `assess`, whenever it ret
 
 Generated records and rules go through `assess`, and every field of the result is compared with
 [a plain model](src/status/model.tests) that walks the calendar a day at a time. test/large.py runs
-the command on 1.3 million logged days, with and without a stretch.
+the command on 1.3 million logged days, with and without a stretch, and with a million renewals ahead.
 
 The limits on the input, such as that a period can't end before it starts, are checked at run time.
 So is any arithmetic that isn't proved to fit, and it isn't proved that the library never panics.
