@@ -195,6 +195,11 @@ These hold for any rules and records that are given to `assess`, whenever it ret
 - **Changes.** Each suggested change reaches its lower band, and wouldn't if any one factor were left
   out of it. If any set of factors would lower the band, a part of it that reaches the same band is
   suggested. So there's always a way to `contractor`.
+- **Warnings.** A freelancer's latest engagement has one just when a contracted day will bring its
+  count to `min_days`, with no day counted twice and no break of the gap before it. It gives that day,
+  which is after `as_of` and is a day of one of their contracts. Its band comes from continuity and
+  the factors that count today, and is never lower than today's. No earlier engagement has one, and
+  today's band, factors and changes come from the engagement's own records alone.
 - **Thresholds.** Continuity, fixed hours and dependence each begin exactly at the lawyer's number,
   going by the days and dong that are shown. Counting the working days and apportioning the dong are
   only tested. Hours are unknown if too few logs have two different times, and so is dependence if no
@@ -210,6 +215,7 @@ These hold for any rules and records that are given to `assess`, whenever it ret
 - The order of the contradictions and the changes, and that none is listed twice.
 - The names and the contract's date beside the answers, the exact count of conditions that's shown for
   an `all` test, the total that a score is out of, and which reason a refusal gives.
+- That a report on a warning's day is the first to show continuity, if only contracts add days.
 - Reading the files, writing the report and the JSON, what `--drift` lists, and the exit codes.
 
 Generated records and rules go through `assess`, and every field of the result is compared with

@@ -85,8 +85,15 @@ pub fn Contract.span(self, as_of: Date) -> Span? { elapsed(@from, @to else as_of
 
 // Returns all of its days, including those to come. One with no end runs to the calendar's last.
 pub fn Contract.full_span(self) -> Span {
+  claim result.first == @from.day_number()
+  claim every date: Date { result.has(date.day_number()) == @runs_on(date) }
+
   to = @to else Date { year: 9999, month: 12, day: 31 }
   Span { first: @from.day_number(), last: to.day_number() }
+}
+
+pub spec fn Contract.runs_on(self, date: Date) -> Bool {
+  @from <= date and if @to is some(to) { date <= to }
 }
 
 pub fn Contract.ended_before(self, day: Date) -> Bool { @to is some(to) and to < day }

@@ -77,6 +77,13 @@ pub fn assess(records: Records, rules: Rules) -> List<Assessment> fails Refusal 
     }
   }
 
+  // A warning's day is a contracted one after `as_of`, and its band is never lower than today's.
+  claim if succeeds {
+    every assessed in result {
+      any one in records.freelancers { assessed.warns_soundly(one, records.as_of) }
+    }
+  }
+
   var assessments = List<Assessment>(), seen = Set<Text>()
   for at, freelancer in records.freelancers {
     spec done = records.freelancers[..at]
@@ -110,6 +117,7 @@ pub fn assess(records: Records, rules: Rules) -> List<Assessment> fails Refusal 
 
     own = assess_engagements(freelancer, found, rules)
     prove covers_answers(own, freelancer)
+    proof own_warnings_are_sound(freelancer, records.as_of, rules)
     assessments.append(own)
   }
 
@@ -134,6 +142,16 @@ spec fn has_no_stray_evidence(freelancer: Freelancer, found: [Engagement], as_of
 
 spec fn Assessment.includes(self, date: Date) -> Bool {
   @from.day_number() <= date.day_number() <= @to.day_number()
+}
+
+spec fn Assessment.warns_soundly(self, freelancer: Freelancer, as_of: Date) -> Bool {
+  opaque
+  @freelancer == freelancer.id
+    and if @ahead is some(warning) {
+      as_of < warning.continuity_on
+        and freelancer.contracts.any(contract => contract.runs_on(warning.continuity_on))
+        and warning.band.severity >= @verdict.band.severity
+    }
 }
 
 spec fn covers_answers(assessments: [Assessment], freelancer: Freelancer) -> Bool {
@@ -235,11 +253,21 @@ fn assess_engagements(
     own_answers_are_heeded(one, freelancer, found[at], rules)
   }
 
+  // The latest engagement gets any warning, and no other does.
+  claim every at, one in result {
+    one.ahead
+      == if at == found.size - 1 {
+        warnings.find(found[at], one.verdict, freelancer.contracts, rules)
+      } else {
+        none
+      }
+  }
+
   List.filled_by(found.size, at => {
     engagement = found[at]
     verdict = verdicts.judge(engagement, rules)
     ahead = if at == found.size - 1 {
-      warnings.find(engagement, verdict.findings, freelancer.contracts, rules)
+      warnings.find(engagement, verdict, freelancer.contracts, rules)
     } else {
       none
     }

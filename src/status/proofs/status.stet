@@ -1,4 +1,5 @@
-// Why a freelancer's answers reach the findings of the right assessment.
+// Why a freelancer's answers reach the findings of the right assessment, and why warnings are
+// sound.
 part of status
 
 proof fn own_answers_are_heeded(
@@ -56,4 +57,26 @@ proof fn own_answers_are_heeded(
   }
 
   prove follows_answers(verdict, engagement.answers, engagement.contracts)
+}
+
+proof fn own_warnings_are_sound(freelancer: Freelancer, as_of: Date, rules: Rules) {
+  spec found = engagements.find(freelancer, as_of, rules.renewal_gap_days)
+  spec own = assess_engagements(freelancer, found, rules)
+
+  claim every one in own { one.warns_soundly(freelancer, as_of) }
+
+  if own.last() is some(one) and one.ahead is some(warning) {
+    latest = found[found.size - 1]
+    prove one.ahead == warnings.find(latest, one.verdict, freelancer.contracts, rules)
+    prove one.verdict.band == rules.band(verdicts.counted(one.verdict.findings))
+    prove warning.band.severity >= one.verdict.band.severity
+
+    // A contracted day up to `as_of` is in an engagement, so it can't come after the latest.
+    day = warning.continuity_on.day_number()
+    prove every earlier in found { earlier.span.last < day }
+    prove not freelancer.is_engaged_on(day, as_of)
+    prove not freelancer.is_contracted_on(day, as_of)
+    prove as_of < warning.continuity_on
+    prove one.warns_soundly(freelancer, as_of)
+  }
 }
