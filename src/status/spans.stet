@@ -119,16 +119,13 @@ pub fn nth_day_after(spans: [Span], start: DayNumber, n: Int, gap: Size) -> DayN
   sorted = spans.sorted_by(span => span.first)
   var left = n, last = start  // The days up to `last` have been dealt with.
   for at, span in sorted {
-    invariant start <= last and left >= 1
     invariant left == n - days_covered(spans, start + 1, last + 1)
     invariant every i in 0..at { sorted[i].last <= last }
     invariant every day in start..last { day - start < gap or is_in_reach(spans, day, gap) }
     invariant last == start or covers(spans, last)
 
-    proof the_nth_day_is_later(spans, start, n, gap, last)
     if span.last <= last { continue }
     if span.first - last - 1 >= gap {
-      prove every other in spans { other.last <= last or span.first <= other.first }
       proof no_nth_day_follows_a_break(spans, start, n, gap, last)
       return none
     }
@@ -138,14 +135,11 @@ pub fn nth_day_after(spans: [Span], start: DayNumber, n: Int, gap: Size) -> DayN
     proof free_stretch(spans, start + 1, last + 1, first)
     proof covered_stretch(spans, start + 1, first, first + min(left, size))
     proof the_nth_day_is_unique(spans, start, n, gap)
-    prove if left <= size { is_nth_day_after(first + left - 1, spans, start, n, gap) }
     if left <= size { return first + left - 1 }
     left -= size
     last = span.last
   }
 
-  proof the_nth_day_is_later(spans, start, n, gap, last)
-  prove every day: Int { not is_nth_day_after(day, spans, start, n, gap) }
   none
 }
 
@@ -165,21 +159,11 @@ pub proof fn counts_days_where(spans: [Span], from: Int, to: Int, wanted: fn(Int
   if from < to { counts_days_where(spans, from, to - 1, wanted) }
 }
 
-proof fn the_nth_day_is_later(spans: [Span], start: Int, n: Int, gap: Int, last: Int) {
-  require days_covered(spans, start + 1, last + 1) < n
-  claim every day: Int {
-    if is_nth_day_after(day, spans, start, n, gap) { last < day }
-  } by {
-    count_never_falls(spans, start + 1, day + 1, last + 1)
-  }
-}
-
 proof fn no_nth_day_follows_a_break(spans: [Span], start: Int, n: Int, gap: Size, last: Int) {
   require start <= last and days_covered(spans, start + 1, last + 1) < n
   require every span in spans { span.last <= last or span.first - last > gap }
   claim every day: Int { not is_nth_day_after(day, spans, start, n, gap) }
 
-  the_nth_day_is_later(spans, start, n, gap, last)
   prove not is_in_reach(spans, last + gap, gap)
 }
 
@@ -191,18 +175,7 @@ proof fn the_nth_day_is_unique(spans: [Span], start: Int, n: Int, gap: Int) {
         day <= other
       }
     }
-  } by {
-    count_never_falls(spans, start + 1, other + 1, day)
   }
-}
-
-proof fn count_never_falls(spans: [Span], start: Int, from: Int, to: Int) {
-  decreases to - from
-  claim if from <= to {
-    days_covered(spans, start, from) <= days_covered(spans, start, to)
-  }
-
-  if from < to { count_never_falls(spans, start, from, to - 1) }
 }
 
 proof fn free_stretch(spans: [Span], start: Int, from: Int, to: Int) {

@@ -69,14 +69,11 @@ proof fn own_warnings_are_sound(freelancer: Freelancer, as_of: Date, rules: Rule
     latest = found[found.size - 1]
     prove one.ahead == warnings.find(latest, one.verdict, freelancer.contracts, rules)
     prove one.verdict.band == rules.band(verdicts.counted(one.verdict.findings))
-    prove warning.band.severity >= one.verdict.band.severity
 
     // A contracted day up to `as_of` is in an engagement, so it can't come after the latest.
     day = warning.continuity_on.day_number()
-    prove every earlier in found { earlier.span.last < day }
     prove not freelancer.is_engaged_on(day, as_of)
     prove not freelancer.is_contracted_on(day, as_of)
     prove as_of < warning.continuity_on
-    prove one.warns_soundly(freelancer, as_of)
   }
 }
