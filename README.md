@@ -163,53 +163,58 @@ those whose term on that factor is contradicted, and `contradictions` says which
 ## What's proved
 These hold for any rules and records that are given to `assess`, whenever it returns or refuses them.
 
+For fixed hours and dependence, the proofs start from the days and dong that the report shows.
+**Counting the working days and apportioning the dong are only tested,** and a wrong count can give a
+wrong band. [REVIEWS.md](REVIEWS.md) has two such cases, in logs that are cut at midnight.
+
 - **Nothing is lost.** Each engagement is assessed once. Each contract that has begun, and each
   invoice, log and answer, is in exactly one of them. The records are refused if, and only if, an id
   is listed twice, work starts after `as_of`, or an answer is about a day in no engagement.
 - **Renewals.** Two engagements are always at least the gap apart, and none has a break that long
   inside it. Each day up to `as_of` that was contracted, invoiced or logged counts exactly once, and
   no other day counts.
-- **Practice outranks paper.** Where the practice that decides a factor shows whether it held, that
-  stands, whatever any contract says. Nothing else can make a factor point to independence.
+- **Practice outranks paper.** Where practice shows whether a factor held, that stands, whatever any
+  contract says. Nothing else can make a factor point to independence. It's the whole engagement's
+  practice that counts, except in the two cases under [Recent practice](#recent-practice).
 - **The stretch.** An engagement has one just when it spans more than `recent_days`, and it's exactly
   that many last days. It has the records that hadn't ended before it, counts each of its engaged days
-  once, and is measured as the whole is, apart from continuity. It decides a factor in just the two
-  cases above, and a factor shows independence just when both it and the whole do.
+  once, and is measured as the whole is, apart from continuity. It decides a factor in just those two
+  cases, and a factor shows independence just when both it and the whole do.
 - **Recent practice clears nobody.** The band is never lower than that of the whole alone, or of the
   stretch alone. The whole alone gets the band that the engagement has without `recent_days`.
-- **Coverage.** Logs or invoices that cover less than the lawyer's share never show independence, and
-  both counts are kept as the reason. No day counts twice, and exactly the share is enough. Evidence
-  that covers enough, or points to employment, stands.
-- **Contradictions.** Each term that's contradicted by the practice that it's compared with is listed,
-  in whichever renewal it stands, and says rightly if that's recent practice. So is the number of
-  days worked outside any contract. Nothing else is listed.
+- **Coverage.** Logs or invoices that cover less than the lawyer's share never show independence,
+  and where they would have, both counts are kept as the reason. No day counts twice, and exactly
+  the share is enough. Evidence that covers enough, or points to employment, stands. For logs, it's
+  a share of the dates that have any log, so a few logs can be enough for a whole year.
+- **Contradictions.** Each term that practice contradicts is listed, in whichever renewal it stands,
+  and so is the number of days worked outside any contract. Nothing else is. Where the stretch decides
+  a factor, its contracts are compared with its own practice, and the contradiction says so.
 - **Silence never helps.** A question shows independence just when nobody answered yes about that
   engagement, and somebody answered no about a day that isn't before its first contract to admit the
-  factor. If there's a stretch, that also has to be true of its own answers and contracts. Whatever
-  the truth about the unknown factors, it wouldn't give a more serious band than the one that was
-  given.
+  factor. If there's a stretch, that also has to be true of its own answers and contracts. However
+  the unknown factors turn out, they can't make the band more serious.
 - **The band** is the most serious that any test gives. An `all` test needs every condition. A
   weighted test adds each factor's own weight once, and gives the band whose mark that reaches. The
   band that's shown for each test comes from the same factors. The band without the unknown factors
   leaves out just those, and is never the more serious of the two.
 - **Changes.** Each suggested change reaches its lower band, and wouldn't if any one factor were left
-  out of it. If any set of factors would lower the band, a part of it that reaches the same band is
-  suggested. So there's always a way to `contractor`.
-- **Warnings.** A freelancer's latest engagement has one just when a contracted day will bring its
-  count to `min_days`, with no day counted twice and no break of the gap before it. It gives that day,
-  which is after `as_of` and is a day of one of their contracts. Its band comes from continuity and
-  the factors that count today, and is never lower than today's. No earlier engagement has one, and
-  today's band, factors and changes come from the engagement's own records alone.
-- **Thresholds.** Continuity, fixed hours and dependence each begin exactly at the lawyer's number,
-  going by the days and dong that are shown. Counting the working days and apportioning the dong are
-  only tested. Hours are unknown if too few logs have two different times, and so is dependence if no
-  other income is declared for an invoiced day. Neither total of income is more than was billed, and
-  the company's is all of it unless an invoice runs past the days that are judged.
+  out of it. None is missed: if changing some factors would give a lower band, then all or some of
+  them are suggested for that band. So there's always a way to `contractor`.
+- **Warnings.** Only a freelancer's latest engagement gets one, and just when their contracts will
+  bring it to `min_days` before any break of `renewal_gap_days`. It gives that day, which is a
+  contracted one after `as_of`, and counts no day twice. Its band comes from continuity and the
+  factors that count today, and is never lower than today's. It changes nothing in today's band,
+  factors or changes. After `as_of` it looks only at contracts, so invoiced days can bring
+  continuity sooner, or with no warning.
+- **Thresholds.** Continuity, fixed hours and dependence each begin exactly at the lawyer's number.
+  Logs show nothing if too few have two different times, and invoices show nothing if no other income
+  is declared for an invoiced day. Neither total of income is more than was billed. The company's is
+  all that it was billed, unless an invoice has days outside those that are judged.
 
 ## What's only tested
 - Sorting shifts into working days, and counting the regular ones. That includes that enough days
-  give an answer, that too few don't when each has several logs, and that ignoring the ends never
-  makes the hours look freer.
+  give an answer, and that too few don't, even if each has several logs. That overtime doesn't make
+  hours look free is tested for working days of up to 20 hours, or 22 in a single log.
 - The exact part of other income, or of an invoice that's unfinished or crosses the stretch's edge,
   that falls on the invoiced days, and that rounding it never lowers the company's share.
 - The order of the contradictions and the changes, and that none is listed twice.
