@@ -1,0 +1,95 @@
+// Work around midnight, from the logs to the band.
+import ./factors { Factor }
+import ./findings { Leaning }
+import ./hours { Hours }
+import ./records { Answers, Freelancer, Records, Terms, WorkLog }
+import ./rules { Rules }
+import ./samples { contract, date, demo_rules, shift }
+import ./status
+import ./verdicts { Verdict }
+
+// Contract A denies fixed hours, and the answers leave the band to depend on them.
+fn under_contract(from: Text, to: Text, take work_logs: List<WorkLog>) -> Freelancer {
+  given = Answers {
+    by: "Lead",
+    about: date(to),
+    supervision: true,
+    company_equipment: false,
+    personal_service: true,
+  }
+
+  Freelancer {
+    id: "F1",
+    name: "An",
+    contracts: [contract("A", from, to, Terms { fixed_hours: false })],
+    work_logs,
+    answers: [given],
+  }
+}
+
+fn verdict_on(take freelancer: Freelancer, rules: Rules) -> Verdict {
+  status.assess(Records { as_of: date("2026-12-31"), freelancers: [freelancer] }, rules)[0].verdict
+}
+
+fn in_december(take logs: List<WorkLog>) -> Verdict {
+  verdict_on(under_contract("2026-12-06", "2026-12-13", logs), demo_rules())
+}
+
+fn december(day: Int, start: Text, end: Text) -> WorkLog {
+  shift("2026-12-{day.zero_pad(2)}", start, end)
+}
+
+const weekdays = [7, 8, 9, 10, 11]
+
+fn office_week() -> List<WorkLog> { weekdays.map(day => december(day, "08:00", "17:00")) }
+
+// Returns where fixed hours points, and the contracts that it contradicts.
+fn ruling(verdict: Verdict) -> (Leaning, List<Text>) {
+  finding = verdict.findings[Int(Factor.fixed_hours)]
+  (finding.points_to, finding.contradicted_contracts)
+}
+
+test "overnight overtime isn't freedom, in one row or in two" {
+  whole = [7, 9].map(day => december(day, "22:00", "05:00"))
+  cut = [7, 9].flat_map(day => [
+    december(day, "22:00", "00:00"),
+    december(day + 1, "00:00", "05:00"),
+  ])
+  verdict = in_december(office_week() + each(whole, cut))
+  expect verdict.practice.hours == Hours { logged_days: 5, regular_days: 5 }
+  expect ruling(verdict) == (:employment, ["A"])
+  expect verdict.band == :employee
+}
+
+test "free evenings aren't fixed hours, in one row or in two" {
+  evenings = [(7, "15:00"), (8, "22:00"), (9, "17:00"), (10, "20:30"), (11, "19:00")]
+  whole = evenings.map(((day, start)) => december(day, start, "01:00"))
+  cut = evenings.flat_map(((day, start)) => [
+    december(day, start, "00:00"),
+    december(day + 1, "00:00", "01:00"),
+  ])
+
+  verdict = in_december(each(whole, cut))
+  expect verdict.practice.hours == Hours { logged_days: 5, regular_days: 1 }
+  expect ruling(verdict) == (:independence, [])
+  expect verdict.contradictions.is_empty()
+  expect (verdict.band, verdict.band_without_unknowns) == (:borderline, :contractor)
+}
+
+test "an early worker's evenings aren't freedom" {
+  mornings = weekdays.map(day => december(day, "03:00", "07:00"))
+  verdict = in_december(mornings + [december(7, "19:30", "20:30"), december(9, "21:00", "22:00")])
+  expect verdict.practice.hours == Hours { logged_days: 5, regular_days: 5 }
+  expect ruling(verdict) == (:employment, ["A"])
+}
+
+test "free mornings aren't fixed hours, however regular the afternoons are" {
+  mornings = [(7, "06:00"), (8, "07:15"), (9, "08:30"), (10, "09:45"), (11, "11:00")]
+  verdict = in_december(mornings.flat_map(((day, start)) => [
+    december(day, start, "12:00"),
+    december(day, "13:30", "17:00"),
+  ]))
+
+  expect verdict.practice.hours == Hours { logged_days: 5, regular_days: 1 }
+  expect ruling(verdict) == (:independence, [])
+}
