@@ -234,6 +234,30 @@ test "logs with no hours in them make no difference to the working days" (
   expect measure(logs + empty, usual) == measure(logs, usual)
 }
 
+type HalfHour = Int where 0 <= it < 48
+
+test "work with no pause counts the same, however it's cut into rows" (
+  shifts: List<(Several, HalfHour, HalfHour, Bool, HalfHour?)>,
+  min_logged_days: Several,
+  min_percent: Percent,
+) {
+  var whole = List<WorkLog>(), rows = List<WorkLog>()
+  for (day, start, length, is_cut_at_midnight, other_cut) in shifts {
+    from = 1440 * day + 30 * start
+    to = from + 30 * length
+    whole.push(worked(from, to))
+
+    var cuts: List<Int> = [from, to]
+    if is_cut_at_midnight { cuts.push(1440 * (day + 1)) }
+    if other_cut is some(after) { cuts.push(from + 30 * after) }
+    edges = cuts.filter(cut => cut <= to).sorted()
+    for at in 1..edges.size { rows.push(worked(edges[at - 1], edges[at])) }
+  }
+
+  rule = FixedHoursRule { ..usual, min_logged_days, min_percent }
+  expect measure(rows, rule) == measure(whole, rule)
+}
+
 type DaytimeHour = Int where 8 <= it < 20
 
 test "work between 08:00 and 20:00 counts once for each date, under any rule" (
