@@ -28,6 +28,8 @@
 13. A warning of continuity never changes today's band, factors or suggested changes.
 14. A warning's day is after `as_of`, and is a day of one of the freelancer's contracts.
 15. A warning's band is never lower than today's.
+16. Within an engagement, cutting a log in two at midnight changes neither how many working days there
+    are nor when they began.
 
 ## Other rules
 - A contract alone can't show independence. A term that points to employment stands until practice
@@ -63,6 +65,7 @@
 - The records are refused if a log or an invoice starts after `as_of`, if answers are about a day in
   no engagement, or if two freelancers have the same id, ignoring case and surrounding spaces.
 - A time of "24:00" is refused, and has to be written as "00:00".
+- Logs that meet or overlap are one shift, at midnight or at any other time.
 - A working day begins after a rest of 12 hours, or with a shift that would stretch the day past 20
   hours. So a late evening and the next morning can be one day.
 - A working day runs from its first start to its last end, to the minute. A shift that ends before

@@ -12,7 +12,7 @@ const longest_day = 20 * 60
 // Of the days that have times in the logs, `regular_days` is the most whose starts agree.
 pub data Hours { logged_days: Size, regular_days: Size }
 
-// A shift or a whole working day, in minutes since the start of day 0.
+// A log, a shift or a whole working day, in minutes since the start of day 0.
 data Stint { start: Int, end: Int }
 
 // Returns none if too few days were logged to tell.
@@ -34,18 +34,18 @@ pub fn measure(logs: [WorkLog], rule: FixedHoursRule) -> Hours {
     result.are_fixed(rule) is none
   }
 
-  shifts = logs.filter_map(shift_of).sorted_by(shift => (shift.start, -shift.end))
-  by_rest = tally(working_days(shifts, is_before_rest), rule.tolerance_minutes)
+  shifts = join(logs.filter_map(stint_of).sorted_by(stint => stint.start), has_no_pause)
+  by_rest = tally(join(shifts, is_before_rest), rule.tolerance_minutes)
   if by_rest.are_fixed(rule) != false { return by_rest }
 
   // A regular split shift can look erratic when its pause is taken for a rest.
-  tally(working_days(shifts, is_same_date), rule.tolerance_minutes)
+  tally(join(shifts, is_same_date), rule.tolerance_minutes)
 }
 
-pub fn has_times(log: WorkLog) -> Bool { shift_of(log) is not none }
+pub fn has_times(log: WorkLog) -> Bool { stint_of(log) is not none }
 
 // Equal times are what a timesheet has for a day off or a missed clock-out, so they show no hours.
-fn shift_of(log: WorkLog) -> Stint? {
+fn stint_of(log: WorkLog) -> Stint? {
   (clock_in, clock_out) = (minute_of(try log.start), minute_of(try log.end))
   if clock_in == clock_out { return none }
 
@@ -55,21 +55,25 @@ fn shift_of(log: WorkLog) -> Stint? {
 
 fn minute_of(clock: TimeOfDay) -> Int { clock.hour * 60 + clock.minute }
 
-// `shifts` are earliest first. A working day runs from its first start to its last end.
-fn working_days(shifts: [Stint], belongs: pure fn(Stint, Stint) -> Bool) -> List<Stint> {
-  claim result.size <= shifts.size
+// Joins logs into shifts, or shifts into working days. `parts` are earliest first, and each whole
+// runs from its first start to its last end.
+fn join(parts: [Stint], belongs: pure fn(Stint, Stint) -> Bool) -> List<Stint> {
+  claim result.size <= parts.size
 
-  var days = List<Stint>()
-  for shift in shifts {
-    if days.last() is some(day) and belongs(day, shift) {
-      days[days.size - 1] = Stint { start: day.start, end: max(day.end, shift.end) }
+  var wholes = List<Stint>()
+  for next in parts {
+    if wholes.last() is some(whole) and belongs(whole, next) {
+      wholes[wholes.size - 1] = Stint { start: whole.start, end: max(whole.end, next.end) }
     } else {
-      days.push(shift)
+      wholes.push(next)
     }
   }
 
-  days
+  wholes
 }
+
+// Many timesheets start a new row at midnight, though nobody started work then.
+fn has_no_pause(shift: Stint, log: Stint) -> Bool { log.start <= shift.end }
 
 fn is_same_date(day: Stint, shift: Stint) -> Bool {
   day.start.floor_div(minutes_per_day) == shift.start.floor_div(minutes_per_day)
@@ -77,7 +81,7 @@ fn is_same_date(day: Stint, shift: Stint) -> Bool {
 
 // The limit on a day's length parts the days of someone who never takes a full rest.
 fn is_before_rest(day: Stint, shift: Stint) -> Bool {
-  shift.start - day.end < rest_between_days and shift.end <= max(day.end, day.start + longest_day)
+  shift.start - day.end < rest_between_days and shift.end <= day.start + longest_day
 }
 
 fn tally(days: [Stint], tolerance: Size) -> Hours {

@@ -333,7 +333,7 @@ pub fn hours_kept_at_both_ends(logs: [WorkLog], rule: FixedHoursRule) -> Hours {
 }
 
 fn hours_by(logs: [WorkLog], rule: FixedHoursRule, hours_of: fn([Shift], Int) -> Hours) -> Hours {
-  shifts = logs.filter_map(shift_of)
+  shifts = unbroken(logs.filter_map(shift_of))
   by_date = hours_of(days_by_date(shifts), rule.tolerance_minutes)
   by_rest = hours_of(days_by_rest(shifts), rule.tolerance_minutes)
   looks_free = by_rest.logged_days >= rule.min_logged_days and not is_regular(by_rest, rule)
@@ -355,6 +355,16 @@ fn shift_of(log: WorkLog) -> Shift? {
   if end == start { return none }
   if end < start { end += 1440 }
   Shift { date: log.date, start, end }
+}
+
+// A shift begins with a row that no earlier one reaches, and goes on until nobody is clocked in.
+fn unbroken(rows: [Shift]) -> List<Shift> {
+  firsts = rows.filter(row => not rows.any(other => other.start < row.start <= other.end))
+  Set.of(firsts.map(row => (row.date, row.start))).map(((date, start)) => {
+    var end = start
+    while rows.first_where(row => row.start <= end < row.end) is some(row) { end = row.end }
+    Shift { date, start, end }
+  })
 }
 
 fn days_by_date(shifts: [Shift]) -> List<Shift> {
