@@ -76,6 +76,15 @@ test "free evenings aren't fixed hours, in one row or in two" {
   expect (verdict.band, verdict.band_without_unknowns) == (:borderline, :contractor)
 }
 
+test "an hour after midnight isn't freedom, even after a Sunday evening's work" {
+  var logs = office_week() + [december(6, "21:00", "22:00"), december(8, "00:30", "01:30")]
+  logs[0] = december(7, "08:00", each("17:00", "17:01"))
+  verdict = in_december(logs)
+  expect verdict.practice.hours == Hours { logged_days: 6, regular_days: 5 }
+  expect ruling(verdict) == (:employment, ["A"])
+  expect verdict.band == :employee
+}
+
 test "an early worker's evenings aren't freedom" {
   mornings = weekdays.map(day => december(day, "03:00", "07:00"))
   verdict = in_december(mornings + [december(7, "19:30", "20:30"), december(9, "21:00", "22:00")])
