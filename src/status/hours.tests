@@ -207,6 +207,53 @@ test "days that start together are fixed, whenever they end" (
   expect measure(logs, rule) == Hours { logged_days: logs.size, regular_days: logs.size }
 }
 
+type MorningHalfHour = Int where 12 <= it <= 22
+type HalfHour = Int where 0 <= it < 48
+
+// Days 1 to 7. Each one's first log starts at most an hour after `start`. Any others come later,
+// and all are over by 05:00 the next morning.
+data MorningWeek {
+  start: MorningHalfHour,
+  days: [(Lateness, HalfHour, [(HalfHour, HalfHour)?; 3])?; 7],  // This is none for a day off.
+}
+
+fn MorningWeek.logs(self) -> List<WorkLog> {
+  var logs = List<WorkLog>()
+  for day in 1..=7 {
+    (late, length, overtime) = @days[day - 1] else continue
+    began = 1440 * day + 30 * @start + late
+    over_by = 1440 * (day + 1) + 5 * 60
+    logs.push(worked(began, min(began + 30 * (length + 1), over_by)))
+    for extra in overtime {
+      (time_left, extra_length) = extra else continue
+      from = max(began, over_by - 30 * (time_left + 1))
+      logs.push(worked(from, min(from + 30 * (extra_length + 1), over_by)))
+    }
+  }
+
+  logs
+}
+
+test "overtime that's over by 05:00 adds no working day, and moves no start" (
+  week: MorningWeek,
+  min_logged_days: Several,
+  min_percent: Percent,
+) {
+  days = week.days.count(day => day is not none)
+  rule = FixedHoursRule { min_logged_days, tolerance_minutes: 30, min_percent }
+  expect measure(week.logs(), rule) == Hours { logged_days: days, regular_days: days }
+}
+
+test "an evening's work on the day before is at most one odd day, whatever overtime follows" (
+  week: MorningWeek,
+  evening: (Several, Several),
+) {
+  (from, to) = (60 * (17 + evening.0), 60 * (17 + evening.0 + evening.1))
+  days = week.days.count(day => day is not none)
+  rule = FixedHoursRule { ..usual, min_percent: max(1, 100 * days / (days + 1)) }
+  expect measure([worked(from, to)] + week.logs(), rule).are_fixed(rule) != false
+}
+
 type HourOfWork = Int where 0 <= it < 12
 
 test "however erratic they are, too few working days show nothing" (
@@ -233,8 +280,6 @@ test "logs with no hours in them make no difference to the working days" (
   empty = blanks.map(((day, clock)) => WorkLog { date: day, start: clock, end: clock })
   expect measure(logs + empty, usual) == measure(logs, usual)
 }
-
-type HalfHour = Int where 0 <= it < 48
 
 test "work with no pause counts the same, however it's cut into rows" (
   shifts: List<(Several, HalfHour, HalfHour, Bool, HalfHour?)>,
