@@ -18,7 +18,9 @@
    a better band than evidence about it would have.
 5. The band is the most serious one that any of the lawyer's tests gives.
 6. Making a suggested change really reaches the band that it promises, and no part of it is needless.
-7. Overtime isn't freedom. Days that start together fit one schedule, whenever they end.
+7. Overtime isn't freedom. Where all days start together, between 06:00 and noon, overtime that's over
+   by 05:00 the next morning never makes the hours look free, in the whole or the stretch. Extra work
+   before the usual start, or on a day off, still may.
 8. Evidence that covers less than the lawyer's share never shows independence.
 9. A no about a day before the first contract that admits a factor never cancels that admission.
 10. Ignoring the ends of days, and setting aside thin evidence or an early no, never lowers a band.
@@ -65,16 +67,12 @@
 - The records are refused if a log or an invoice starts after `as_of`, if answers are about a day in
   no engagement, or if two freelancers have the same id, ignoring case and surrounding spaces.
 - A time of "24:00" is refused, and has to be written as "00:00".
-- Logs that meet or overlap are one shift, at midnight or at any other time.
-- A working day begins after a rest of 12 hours, or with a shift that would stretch the day past 20
-  hours. So a late evening and the next morning can be one day.
 - A working day runs from its first start to its last end, to the minute. A shift that ends before
   it starts runs past midnight. A log that starts and ends in the same minute counts as having no
   times, so its date is engaged, and counts against the coverage unless another log gives it times.
 - Starts agree across midnight too, so 23:55 and 00:05 are ten minutes apart.
 - With too few working days, the hours are unknown, however many dates they touch, and that's the
   reason that's given whatever the coverage.
-- Hours that look free are judged again with each date as one day, so that split shifts are fixed.
 - An invoice or other income is spread evenly over its days. A part is rounded to the dong, up for
   the company and down for other clients, so that rounding never shows independence.
 - Dependence is unknown until some other income, even 0, is declared for an invoiced day. After that,

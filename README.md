@@ -43,6 +43,22 @@ nobody says yes, and every no is about a day before the first contract that admi
 answers aren't evidence, and the factor is employment by contract. One no about that contract's
 start, or a later day, counts for the whole engagement, though it can go stale, as below.
 
+## Working days
+Fixed hours counts working days, and compares when they began. They're found like this.
+1. **Logs that meet or overlap are one shift,** so a new row at midnight changes nothing.
+2. **A working day has every later shift that's over by 05:00 on the next date,** and within 23 hours
+   of the day's start. That's its overtime, however long the pause before it was.
+3. Any other shift begins a working day if it follows a rest of 12 hours, or would stretch the day
+   past 20 hours. So a late evening and the next morning can be one day.
+4. Hours that then look free are judged again, so that split shifts are fixed. This time, the first
+   shift of each date that isn't overtime begins a working day.
+
+After a pause, logs can't always show which day a night's work belongs to. So the rule has limits.
+- A shift that ends after 05:00 can count as a start, even if it was overtime. If it runs into the
+  next day's work with no pause, that day's usual start isn't seen at all.
+- A shift that's over by 05:00 can count as overtime, even if it was an early start.
+- **Extra work before the usual start, or on a day off, can still make hours look free.**
+
 ## Recent practice
 Two years of freelancing can outweigh a last year as staff. So if the rules have `recent_days`, an
 engagement's last that many calendar days, up to its own last day, are also judged on their own.

@@ -8,6 +8,8 @@ import ./rules { FixedHoursRule }
 const minutes_per_day = 24 * 60
 const rest_between_days = 12 * 60
 const longest_day = 20 * 60
+const end_of_night = 5 * 60
+const longest_day_with_overtime = 23 * 60  // from 06:00 to the end of the night
 
 // Of the days that have times in the logs, `regular_days` is the most whose starts agree.
 pub data Hours { logged_days: Size, regular_days: Size }
@@ -35,11 +37,11 @@ pub fn measure(logs: [WorkLog], rule: FixedHoursRule) -> Hours {
   }
 
   shifts = join(logs.filter_map(stint_of).sorted_by(stint => stint.start), has_no_pause)
-  by_rest = tally(join(shifts, is_before_rest), rule.tolerance_minutes)
+  by_rest = tally(working_days(shifts, is_before_rest), rule.tolerance_minutes)
   if by_rest.are_fixed(rule) != false { return by_rest }
 
   // A regular split shift can look erratic when its pause is taken for a rest.
-  tally(join(shifts, is_same_date), rule.tolerance_minutes)
+  tally(working_days(shifts, is_same_date), rule.tolerance_minutes)
 }
 
 pub fn has_times(log: WorkLog) -> Bool { stint_of(log) is not none }
@@ -74,6 +76,16 @@ fn join(parts: [Stint], belongs: pure fn(Stint, Stint) -> Bool) -> List<Stint> {
 
 // Many timesheets start a new row at midnight, though nobody started work then.
 fn has_no_pause(shift: Stint, log: Stint) -> Bool { log.start <= shift.end }
+
+fn working_days(shifts: [Stint], belongs: pure fn(Stint, Stint) -> Bool) -> List<Stint> {
+  join(shifts, (day, shift) => is_overtime(day, shift) or belongs(day, shift))
+}
+
+// The limit on the day's length keeps an early worker's next morning from passing for overtime.
+fn is_overtime(day: Stint, shift: Stint) -> Bool {
+  next_midnight = (day.start.floor_div(minutes_per_day) + 1) * minutes_per_day
+  shift.end <= min(next_midnight + end_of_night, day.start + longest_day_with_overtime)
+}
 
 fn is_same_date(day: Stint, shift: Stint) -> Bool {
   day.start.floor_div(minutes_per_day) == shift.start.floor_div(minutes_per_day)

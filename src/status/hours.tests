@@ -94,6 +94,19 @@ test "a working day may run past both noon and midnight" {
   expect measure(logs, usual) == Hours { logged_days: 2, regular_days: 2 }
 }
 
+test "overtime is over by 05:00, and within 23 hours of the day's start" {
+  (start, end, days) =
+    each(("08:00", "05:00", 1), ("08:00", "05:01", 2), ("04:00", "03:00", 1), ("04:00", "03:01", 2))
+  logs = [shift("2026-03-02", start, "12:00"), shift("2026-03-03", "02:00", end)]
+  expect measure(logs, usual).logged_days == days
+}
+
+test "an early worker's next morning isn't overtime, even if it's over by 05:00" {
+  mornings = ["2026-03-02", "2026-03-03", "2026-03-04"].map(day => shift(day, "02:00", "04:00"))
+  expect measure(mornings + [shift("2026-03-03", "19:30", "20:30")], usual)
+    == Hours { logged_days: 3, regular_days: 3 }
+}
+
 test "a day isn't counted twice for having a lunch break" {
   logs = [shift("2026-03-02", "09:00", "12:00"), shift("2026-03-02", "13:00", "18:00")]
   expect measure(logs, FixedHoursRule { ..usual, min_percent: 50 }).logged_days == 1

@@ -368,28 +368,31 @@ fn unbroken(rows: [Shift]) -> List<Shift> {
 }
 
 fn days_by_date(shifts: [Shift]) -> List<Shift> {
-  Set.of(shifts.map(shift => shift.date)).map(date => {
-    own = shifts.filter(shift => shift.date == date)
-    start = own.map(shift => shift.start).min() else panic("the day has a shift")
-    end = own.map(shift => shift.end).max() else panic("the day has a shift")
-    Shift { date, start, end }
-  })
+  days_of(shifts, (day, next) => next.date == day.date)
 }
 
-// Each day begins with the earliest shift that's left, and grows until no other can lengthen it.
 fn days_by_rest(shifts: [Shift]) -> List<Shift> {
+  days_of(shifts, (day, next) => next.start < day.end + 12 * 60 and next.end <= day.start + 20 * 60)
+}
+
+// Each day begins with the earliest shift that's left. It has all the work that's over by 05:00
+// and within 23 hours, and then grows for as long as it `goes_on`.
+fn days_of(shifts: [Shift], goes_on: fn(Shift, Shift) -> Bool) -> List<Shift> {
   var left = copy shifts, days = List<Shift>()
-  while left.min_by(shift => (shift.start, -shift.end)) is some(first) {
+  while left.min_by(shift => shift.start) is some(first) {
     var day = copy first
-    latest = max(day.end, day.start + 20 * 60)
-    reachable =
-      left.filter(one => left.all(other => other.start > one.start or other.end <= latest))
-    loop {
-      next = reachable.first_where(one => one.start < day.end + 12 * 60 and one.end > day.end)
-      day.end = next?.end else break
+    five = 1440 * first.date.day_number() + 29 * 60
+    for one in left {
+      if one.end <= five and one.end - first.start <= 23 * 60 { day.end = max(day.end, one.end) }
     }
 
-    left.retain(shift => shift.end > day.end)
+    loop {
+      left.retain(shift => shift.end > day.end)
+      next = left.min_by(shift => shift.start) else break
+      if not goes_on(day, next) { break }
+      day.end = next.end
+    }
+
     days.push(day)
   }
 
