@@ -1,10 +1,10 @@
 // Work around midnight, from the logs to the band.
 import ./factors { Factor }
-import ./findings { Leaning }
+import ./findings { Basis, Leaning }
 import ./hours { Hours }
 import ./records { Answers, Freelancer, Records, Terms, WorkLog }
 import ./rules { Rules }
-import ./samples { contract, date, demo_rules, shift }
+import ./samples { contract, date, demo_rules, invoice, recent_rules, shift }
 import ./status
 import ./verdicts { Verdict }
 
@@ -101,4 +101,41 @@ test "free mornings aren't fixed hours, however regular the afternoons are" {
 
   expect verdict.practice.hours == Hours { logged_days: 5, regular_days: 1 }
   expect ruling(verdict) == (:independence, [])
+}
+
+// They kept free hours in June, and the stretch begins on 1 July.
+fn after_free_june(later_logs: [WorkLog]) -> Verdict {
+  june = List.filled_by(5, at => shift("2026-06-{22 + at}", "{10 + 2 * at}:00", "{11 + 2 * at}:00"))
+  freelancer = Freelancer {
+    ..under_contract("2026-01-01", "2026-12-31", june + later_logs),
+    invoices: [invoice("2026-01-01", "2026-12-31", 100_000_000)],
+    other_income: [invoice("2026-01-01", "2026-12-31", 300_000_000)],
+  }
+
+  verdict_on(freelancer, recent_rules())
+}
+
+fn basis(verdict: Verdict) -> Basis? { verdict.findings[Int(Factor.fixed_hours)].comparison?.basis }
+
+test "overtime on the night before the stretch doesn't hide a drift" {
+  office =
+    ["06-30", "07-01", "07-02", "07-03", "07-06"].map(day => shift("2026-{day}", "08:00", "17:00"))
+  overtime = shift(each("2026-07-01", "2026-07-02"), "00:30", "01:30")
+  verdict = after_free_june(office + [shift("2026-07-07", "13:00", "17:00"), overtime])
+  expect verdict.stretch?.practice.hours == Hours { logged_days: 5, regular_days: 4 }
+  expect ruling(verdict) == (:employment, ["A"])
+  expect basis(verdict) == :recent_practice
+  expect verdict.band == :employee and verdict.has_drifted()
+}
+
+test "the evening before the stretch doesn't make four working days pass for five" {
+  whole = [shift("2026-06-30", "20:00", "01:00")]
+  cut = [shift("2026-06-30", "20:00", "00:00"), shift("2026-07-01", "00:00", "01:00")]
+  july = List.filled_by(4, at => shift("2026-07-0{2 + at}", "{10 + 2 * at}:00", "{11 + 2 * at}:00"))
+  verdict = after_free_june(july + each(whole, cut))
+  expect verdict.stretch?.practice.hours == Hours { logged_days: 4, regular_days: 1 }
+  expect ruling(verdict) == (:unknown, [])
+  expect basis(verdict) == :stale_evidence
+  expect (verdict.band, verdict.band_without_unknowns) == (:employee, :borderline)
+  expect verdict.has_drifted()
 }
