@@ -141,3 +141,40 @@ fn DrawnTest.named(self, name: Text) -> Test {
     }
   }
 }
+
+// Both ends are in minutes since the start of day 0.
+pub fn worked(from: Int, to: Int) -> WorkLog {
+  WorkLog {
+    date: Date.from_day_number(from / 1440),
+    start: TimeOfDay.of(from / 60 % 24, from % 60, 0),
+    end: TimeOfDay.of(to / 60 % 24, to % 60, 0),
+  }
+}
+
+pub type Lateness = Int where 0 <= it <= 60
+pub type MorningHalfHour = Int where 12 <= it <= 22
+pub type HalfHour = Int where 0 <= it < 48
+
+// Days 1 to 7. Each one's first log starts at most an hour after `start`. Any others come later,
+// and all are over by 05:00 the next morning.
+pub data MorningWeek {
+  start: MorningHalfHour,
+  days: [(Lateness, HalfHour, [(HalfHour, HalfHour)?; 3])?; 7],  // This is none for a day off.
+}
+
+pub fn MorningWeek.logs(self) -> List<WorkLog> {
+  var logs = List<WorkLog>()
+  for day in 1..=7 {
+    (late, length, overtime) = @days[day - 1] else continue
+    began = 1440 * day + 30 * @start + late
+    over_by = 1440 * (day + 1) + 5 * 60
+    logs.push(worked(began, min(began + 30 * (length + 1), over_by)))
+    for extra in overtime {
+      (time_left, extra_length) = extra else continue
+      from = max(began, over_by - 30 * (time_left + 1))
+      logs.push(worked(from, min(from + 30 * (extra_length + 1), over_by)))
+    }
+  }
+
+  logs
+}

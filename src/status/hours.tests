@@ -1,4 +1,5 @@
 import time { Date }
+import ./drawn { HalfHour, Lateness, MorningWeek, worked }
 import ./model
 import ./rules { Percent }
 import ./samples { date, shift }
@@ -146,15 +147,6 @@ test "a day off that a timesheet gives as 00:00 to 00:00 doesn't show free hours
 type ClockHour = Int where 0 <= it < 24
 type Several = Int where 1 <= it <= 6
 
-// Both ends are in minutes since the start of day 0.
-fn worked(from: Int, to: Int) -> WorkLog {
-  WorkLog {
-    date: Date.from_day_number(from / 1440),
-    start: TimeOfDay.of(from / 60 % 24, from % 60, 0),
-    end: TimeOfDay.of(to / 60 % 24, to % 60, 0),
-  }
-}
-
 test "the same two shifts on every working day never show free hours" (
   is_worked: [Bool; 7],
   start: ClockHour,
@@ -180,7 +172,6 @@ test "the same two shifts on every working day never show free hours" (
 
 type ClockMinute = Int where 0 <= it < 1440
 type UnderHalfADay = Int where 1 <= it < 720
-type Lateness = Int where 0 <= it <= 60
 
 test "any daily routine of up to 20 hours is fixed, whenever it starts" (
   lateness: [Lateness?; 7],  // This is none for a day off.
@@ -218,33 +209,6 @@ test "days that start together are fixed, whenever they end" (
 
   rule = FixedHoursRule { min_logged_days: 1, tolerance_minutes: 30, min_percent: 100 }
   expect measure(logs, rule) == Hours { logged_days: logs.size, regular_days: logs.size }
-}
-
-type MorningHalfHour = Int where 12 <= it <= 22
-type HalfHour = Int where 0 <= it < 48
-
-// Days 1 to 7. Each one's first log starts at most an hour after `start`. Any others come later,
-// and all are over by 05:00 the next morning.
-data MorningWeek {
-  start: MorningHalfHour,
-  days: [(Lateness, HalfHour, [(HalfHour, HalfHour)?; 3])?; 7],  // This is none for a day off.
-}
-
-fn MorningWeek.logs(self) -> List<WorkLog> {
-  var logs = List<WorkLog>()
-  for day in 1..=7 {
-    (late, length, overtime) = @days[day - 1] else continue
-    began = 1440 * day + 30 * @start + late
-    over_by = 1440 * (day + 1) + 5 * 60
-    logs.push(worked(began, min(began + 30 * (length + 1), over_by)))
-    for extra in overtime {
-      (time_left, extra_length) = extra else continue
-      from = max(began, over_by - 30 * (time_left + 1))
-      logs.push(worked(from, min(from + 30 * (extra_length + 1), over_by)))
-    }
-  }
-
-  logs
 }
 
 test "overtime that's over by 05:00 adds no working day, and moves no start" (

@@ -1,9 +1,11 @@
 // Work around midnight, from the logs to the band.
+import time { Date }
+import ./drawn { HalfHour, MorningWeek, OneToEight, OneToFour, worked }
 import ./factors { Factor }
 import ./findings { Basis, Leaning }
 import ./hours { Hours }
 import ./records { Answers, Freelancer, Records, Terms, WorkLog }
-import ./rules { Rules }
+import ./rules { Percent, Rules }
 import ./samples { contract, date, demo_rules, invoice, recent_rules, shift }
 import ./status
 import ./verdicts { Verdict }
@@ -138,4 +140,47 @@ test "the evening before the stretch doesn't make four working days pass for fiv
   expect basis(verdict) == :stale_evidence
   expect (verdict.band, verdict.band_without_unknowns) == (:employee, :borderline)
   expect verdict.has_drifted()
+}
+
+// The engagement runs from day 0 to day 8. Returns the hours of its days from `first_day` on.
+fn stretch_hours(
+  take logs: List<WorkLog>,
+  first_day: OneToEight,
+  min_logged_days: OneToFour,
+  min_percent: Percent,
+) -> Hours? {
+  var supplied = Rules { ..demo_rules(), recent_days: 9 - first_day }
+  supplied.fixed_hours.min_logged_days = min_logged_days
+  supplied.fixed_hours.min_percent = min_percent
+  freelancer = under_contract("{Date.from_day_number(0)}", "{Date.from_day_number(8)}", logs)
+  verdict_on(freelancer, supplied).stretch?.practice.hours
+}
+
+test "a stretch has just the working days that began in it, whatever their overtime" (
+  week: MorningWeek,
+  first_day: OneToEight,
+  min_logged_days: OneToFour,
+  min_percent: Percent,
+) {
+  days = week.days[first_day - 1..].count(day => day is not none)
+  expect stretch_hours(week.logs(), first_day, min_logged_days, min_percent)
+    == Hours { logged_days: days, regular_days: days }
+}
+
+test "a new row at midnight changes nothing in a stretch's hours" (
+  shifts: List<(OneToFour, HalfHour, HalfHour)>,
+  first_day: OneToFour,
+  min_logged_days: OneToFour,
+  min_percent: Percent,
+) {
+  var whole = List<WorkLog>(), rows = List<WorkLog>()
+  for (day, start, length) in shifts {
+    (from, to) = (1440 * day + 30 * start, 1440 * day + 30 * (start + length))
+    cut = min(to, 1440 * (day + 1))
+    whole.push(worked(from, to))
+    rows.extend([worked(from, cut), worked(cut, to)])
+  }
+
+  expect stretch_hours(rows, first_day, min_logged_days, min_percent)
+    == stretch_hours(whole, first_day, min_logged_days, min_percent)
 }
