@@ -53,6 +53,8 @@ Fixed hours counts working days, and compares when they began. They're found lik
 4. Hours that then look free are judged again, so that split shifts are fixed. This time, the first
    shift of each date that isn't overtime begins a working day.
 
+Continuity, coverage and the dates of an engagement or its stretch go by each log's own date.
+
 After a pause, logs can't always show which day a night's work belongs to. So the rule has limits.
 - A shift that ends after 05:00 can count as a start, even if it was overtime. If it runs into the
   next day's work with no pause, that day's usual start isn't seen at all.
@@ -74,9 +76,10 @@ rules have no `recent_days`. If there are none, it prints "No engagement has dri
 It goes by the band in which unknown factors count, so **someone who is already "employee for now" on
 the whole alone is only in the full report.**
 
-The stretch is judged by the same rules and thresholds. It has the logs and answers that are dated in
-it, and the contracts that ran on any of its days. Income is compared on its invoiced days, and
-coverage is out of its own logged dates or engaged days. Continuity is always the whole engagement's.
+The stretch is judged by the same rules and thresholds. It has the answers that are dated in it, and
+the contracts that ran on any of its days. For hours, it has the working days that began in it, so
+the night before's overtime isn't one of them. Income is compared on its invoiced days, and coverage
+is out of its own logged dates or engaged days. Continuity is always the whole engagement's.
 
 | The whole's practice shows | The stretch's shows | The factor is | The report says |
 |-|-|-|-|

@@ -17,6 +17,8 @@ pub data Engagement {
   invoices: List<Invoice>,
   other_income: List<Invoice>,
   work_logs: List<WorkLog>,
+  // A stretch keeps the logs from before it, since one of their working days can run into it.
+  earlier_logs: List<WorkLog> = [],
   answers: List<Answers>,
 }
 
@@ -89,6 +91,7 @@ pub spec fn Engagement.has_own_records(self, freelancer: Freelancer) -> Bool {
   @contracts == freelancer.contracts.filter(contract => @includes(contract.from))
     and @invoices == freelancer.invoices.filter(invoice => @includes(invoice.from))
     and @work_logs == freelancer.work_logs.filter(log => @includes(log.date))
+    and @earlier_logs.is_empty()
     and @answers == freelancer.answers.filter(given => @includes(given.about))
     and @other_income == other_income_during(@span, freelancer)
 }
@@ -117,6 +120,12 @@ pub fn Engagement.last_days(self, days: Positive) -> Engagement? {
       and recent.other_income == @other_income.filter(other => first_day <= other.to)
       and recent.work_logs == @work_logs.filter(log => first_day <= log.date)
       and recent.answers == @answers.filter(given => first_day <= given.about)
+  }
+
+  // The other logs are kept apart from its own.
+  claim if result is some(recent) {
+    first_day = Date.from_day_number(recent.span.first)
+    recent.earlier_logs == @earlier_logs + @work_logs.filter(log => log.date < first_day)
   }
 
   // Each of its days that any of the whole's records engage counts once, and no other.
@@ -159,6 +168,7 @@ pub fn Engagement.last_days(self, days: Positive) -> Engagement? {
     invoices: own.invoices,
     other_income: @other_income.filter(other => from <= other.to),
     work_logs: own.work_logs,
+    earlier_logs: @earlier_logs + @work_logs.filter(log => log.date < from),
     answers: @answers.filter(given => from <= given.about),
   }
 }

@@ -82,7 +82,11 @@ pub fn Practice.of(engagement: Engagement, rules: Rules) -> Practice {
   }
 
   // The figures that are shown are the ones that were judged.
-  claim result.hours == hours.measure(engagement.work_logs, rules.fixed_hours)
+  claim result.hours == hours.measure(
+    engagement.earlier_logs + engagement.work_logs,
+    rules.fixed_hours,
+    engagement.span,
+  )
   claim result.income
     == income.measure(engagement.invoices, engagement.other_income, engagement.span)
 
@@ -107,7 +111,8 @@ pub fn Practice.of(engagement: Engagement, rules: Rules) -> Practice {
     given => given.personal_service,
   )
 
-  kept = hours.measure(engagement.work_logs, rules.fixed_hours)
+  logs = engagement.earlier_logs + engagement.work_logs
+  kept = hours.measure(logs, rules.fixed_hours, engagement.span)
   earned = income.measure(engagement.invoices, engagement.other_income, engagement.span)
   Practice {
     engaged_days: engagement.engaged_days,

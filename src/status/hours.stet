@@ -4,6 +4,7 @@ pub module
 import time { TimeOfDay }
 import ./records { WorkLog }
 import ./rules { FixedHoursRule }
+import ./spans { Span }
 
 const minutes_per_day = 24 * 60
 const rest_between_days = 12 * 60
@@ -16,6 +17,9 @@ pub data Hours { logged_days: Size, regular_days: Size }
 
 // A log, a shift or a whole working day, in minutes since the start of day 0.
 data Stint { start: Int, end: Int }
+
+// Returns the day number of the date on which it began.
+fn Stint.first_date(self) -> Int { @start.floor_div(minutes_per_day) }
 
 // Returns none if too few days were logged to tell.
 pub fn Hours.are_fixed(self, rule: FixedHoursRule) -> Bool? {
@@ -30,24 +34,35 @@ pub fn Hours.are_fixed(self, rule: FixedHoursRule) -> Bool? {
   @regular_days * 100 >= @logged_days * rule.min_percent
 }
 
-pub fn measure(logs: [WorkLog], rule: FixedHoursRule) -> Hours {
+// With a `period`, only the working days that began in it count. Pass the earlier logs too, since
+// they show whether the work on its first night belongs to the day before.
+pub fn measure(logs: [WorkLog], rule: FixedHoursRule, period: Span? = none) -> Hours {
   // Too few logs with any time between their start and end can't show that the hours were free.
-  claim if logs.count(log => log.start != log.end) < rule.min_logged_days {
+  claim if logs.count(log => log.start != log.end and is_in(period, log.date.day_number()))
+      < rule.min_logged_days {
     result.are_fixed(rule) is none
   }
 
-  shifts = join(logs.filter_map(stint_of).sorted_by(stint => stint.start), has_no_pause)
-  by_rest = tally(working_days(shifts, is_before_rest), rule.tolerance_minutes)
+  timed = logs.filter_map(stint_of)
+  prove begun_in(period, timed)
+    <= logs.count(log => log.start != log.end and is_in(period, log.date.day_number()))
+  prove begun_in(period, timed.sorted_by(stint => stint.start)) == begun_in(period, timed)
+  shifts = join(timed.sorted_by(stint => stint.start), has_no_pause)
+  by_rest = tally(working_days(shifts, period, is_before_rest), rule.tolerance_minutes)
   if by_rest.are_fixed(rule) != false { return by_rest }
 
   // A regular split shift can look erratic when its pause is taken for a rest.
-  tally(working_days(shifts, is_same_date), rule.tolerance_minutes)
+  tally(working_days(shifts, period, is_same_date), rule.tolerance_minutes)
 }
 
 pub fn has_times(log: WorkLog) -> Bool { stint_of(log) is not none }
 
 // Equal times are what a timesheet has for a day off or a missed clock-out, so they show no hours.
 fn stint_of(log: WorkLog) -> Stint? {
+  claim if result is some(stint) {
+    log.start != log.end and stint.first_date() == log.date.day_number()
+  }
+
   (clock_in, clock_out) = (minute_of(try log.start), minute_of(try log.end))
   if clock_in == clock_out { return none }
 
@@ -60,10 +75,12 @@ fn minute_of(clock: TimeOfDay) -> Int { clock.hour * 60 + clock.minute }
 // Joins logs into shifts, or shifts into working days. `parts` are earliest first, and each whole
 // runs from its first start to its last end.
 fn join(parts: [Stint], belongs: pure fn(Stint, Stint) -> Bool) -> List<Stint> {
-  claim result.size <= parts.size
+  claim every period: Span? { begun_in(period, result) <= begun_in(period, parts) }
 
   var wholes = List<Stint>()
-  for next in parts {
+  for at, next in parts {
+    invariant every period: Span? { begun_in(period, wholes) <= begun_in(period, parts[..at]) }
+
     if wholes.last() is some(whole) and belongs(whole, next) {
       wholes[wholes.size - 1] = Stint { start: whole.start, end: max(whole.end, next.end) }
     } else {
@@ -74,22 +91,33 @@ fn join(parts: [Stint], belongs: pure fn(Stint, Stint) -> Bool) -> List<Stint> {
   wholes
 }
 
+spec fn begun_in(period: Span?, stints: [Stint]) -> Int {
+  stints.count(stint => is_in(period, stint.first_date()))
+}
+
 // Many timesheets start a new row at midnight, though nobody started work then.
 fn has_no_pause(shift: Stint, log: Stint) -> Bool { log.start <= shift.end }
 
-fn working_days(shifts: [Stint], belongs: pure fn(Stint, Stint) -> Bool) -> List<Stint> {
+fn working_days(
+  shifts: [Stint],
+  period: Span?,
+  belongs: pure fn(Stint, Stint) -> Bool,
+) -> List<Stint> {
+  claim result.size <= begun_in(period, shifts)
+
   join(shifts, (day, shift) => is_overtime(day, shift) or belongs(day, shift))
+    .filter(day => is_in(period, day.first_date()))
 }
+
+fn is_in(period: Span?, day: Int) -> Bool { period?.has(day) else true }
 
 // The limit on the day's length keeps an early worker's next morning from passing for overtime.
 fn is_overtime(day: Stint, shift: Stint) -> Bool {
-  next_midnight = (day.start.floor_div(minutes_per_day) + 1) * minutes_per_day
+  next_midnight = (day.first_date() + 1) * minutes_per_day
   shift.end <= min(next_midnight + end_of_night, day.start + longest_day_with_overtime)
 }
 
-fn is_same_date(day: Stint, shift: Stint) -> Bool {
-  day.start.floor_div(minutes_per_day) == shift.start.floor_div(minutes_per_day)
-}
+fn is_same_date(day: Stint, shift: Stint) -> Bool { day.first_date() == shift.first_date() }
 
 // The limit on a day's length parts the days of someone who never takes a full rest.
 fn is_before_rest(day: Stint, shift: Stint) -> Bool {

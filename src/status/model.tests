@@ -101,10 +101,13 @@ fn runs_on(contract: Contract, day: Date) -> Bool {
   contract.from <= day and day <= (contract.to else day)
 }
 
-fn practice_on(own: Freelancer, days: [Date], rules: Rules) -> Practice {
+// `all_logs` are the whole engagement's, even if `own` and `days` are a stretch's.
+fn practice_on(own: Freelancer, all_logs: [WorkLog], days: [Date], rules: Rules) -> Practice {
   var practice = Practice {
     engaged_days: days.size,
-    hours: hours_kept(own.work_logs, rules.fixed_hours),
+    hours: hours_by(all_logs, rules.fixed_hours, (worked, tolerance) => {
+      fitting_starts(worked.filter(day => days.has(day.date)), tolerance)
+    }),
     income: income_on(days, own.invoices, own.other_income),
     thin_hours: none,
     thin_income: none,
@@ -129,13 +132,17 @@ fn stretch_of(own: Freelancer, days: [Date], rules: Rules) -> Stretch? {
   if dates.size == spanned.size { return none }
 
   (from, to) = (dates[0], dates[dates.size - 1])
-  var practice =
-    practice_on(records_within(own, from, to), days.filter(day => dates.has(day)), rules)
+  var practice = practice_on(
+    records_within(own, from, to),
+    own.work_logs,
+    days.filter(day => dates.has(day)),
+    rules,
+  )
   practice.engaged_days = days.size
   Stretch {
     from,
     to,
-    whole_band: band_from(practice_on(own, days, rules), rules),
+    whole_band: band_from(practice_on(own, own.work_logs, days, rules), rules),
     stretch_band: band_from(practice, rules),
     practice,
   }
@@ -147,7 +154,7 @@ fn band_from(practice: Practice, rules: Rules) -> Band {
 }
 
 fn verdict_on(own: Freelancer, days: [Date], rules: Rules) -> Verdict {
-  practice = practice_on(own, days, rules)
+  practice = practice_on(own, own.work_logs, days, rules)
   stretch = stretch_of(own, days, rules)
   var found = List<Finding>(), contradictions = List<Contradiction>()
   uncontracted = days.count(day => not own.contracts.any(contract => runs_on(contract, day)))
