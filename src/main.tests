@@ -1,6 +1,6 @@
 // These tests run the real main on a simulated machine.
 import server/scenarios { CommandResult, run_command, write_file }
-import ./status/records { Freelancer }
+import ./status/records { Contract, Freelancer }
 import ./status/samples { records_json, rules_json }
 
 const demo_report: Str = embed "../demo/report.txt"
@@ -47,6 +47,39 @@ test "bad input is named, and no report is printed" with scenarios {
 
     write_file("records", records_json.replace("F2", "F1"))
     expect run_command("rules records") == refused("records: freelancer F1 is listed twice")
+  })
+}
+
+// F01's contract is renewed the day after it ends, under `id`.
+fn with_renewal_under(id: Text, scene: fn()) {
+  first = samples.contract("A", "2025-07-01", "2026-03-31")
+  renewal = Contract { id: "B", from: samples.date("2026-04-01") }
+  freelancers = [
+    Freelancer { id: "F01", name: "An", contracts: [first] },
+    Freelancer { id, name: "An", contracts: [renewal] },
+  ]
+
+  with_demo(() => {
+    write_file("records", json.encode(Records { as_of: samples.date("2026-12-31"), freelancers }))
+    scene()
+  })
+}
+
+test "an invisible character doesn't make one person two" with scenarios {
+  with_renewal_under(each("F01\u{200b}", "F\u{200d}01", "\u{feff}f01"), () => {
+    ran = run_command("rules records")
+    expect (ran.exit_code, ran.stdout) == (1, "")
+    expect ran.stderr.ends_with(" is listed twice\n")
+  })
+}
+
+test "an id that matches no other is accepted, and kept as it was typed" with scenarios {
+  id = each("F02\u{200b}", "F 01")
+  with_renewal_under(id, () => {
+    found = json.decode<List<Assessment>>(run_command("--json rules records").stdout)
+    expect found.map(one => one.freelancer) == ["F01", id]
+    expect found.map(one => one.verdict.practice.engaged_days) == [274, 275]
+    expect run_command("rules records").stdout.contains("An ({id}), 2026-04-01")
   })
 }
 
