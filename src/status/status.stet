@@ -63,6 +63,15 @@ pub fn assess(records: Records, rules: Rules) -> List<Assessment> fails Refusal 
       )
     })
 
+  // Ids that differ only by invisible characters are never two people.
+  claim if succeeds {
+    every j in 0..records.freelancers.size {
+      every i in 0..j {
+        visible(records.freelancers[i].id) != visible(records.freelancers[j].id)
+      }
+    }
+  }
+
   // No answer is lost. Each falls within the dates of one of that freelancer's assessments.
   claim if succeeds {
     every one in records.freelancers { covers_answers(result, one) }
@@ -130,6 +139,10 @@ spec fn are_distinct(freelancers: [Freelancer]) -> Bool {
       unicode.name_key(freelancers[i].id) != unicode.name_key(freelancers[j].id)
     }
   }
+}
+
+spec fn visible(id: Str) -> [Char] {
+  id.char_list().filter(c => not (Int(c) is 0xad | 0x200b..=0x200f | 0x2060 | 0xfeff))
 }
 
 spec fn has_no_stray_evidence(freelancer: Freelancer, found: [Engagement], as_of: Date) -> Bool {
