@@ -32,6 +32,7 @@
 15. A warning's band is never lower than today's.
 16. Within an engagement, cutting a log in two at midnight changes neither how many working days there
     are nor when they began.
+17. Ids that differ only by U+00AD, U+200B to U+200F, U+2060 or U+FEFF are never two people.
 
 ## Other rules
 - A contract alone can't show independence. A term that points to employment stands until practice
@@ -65,7 +66,8 @@
 - For a warning, an invoice's days after `as_of` neither count nor shorten a break. A break that's
   under way on `as_of` is measured from the engagement's last day, which may be logged or invoiced.
 - The records are refused if a log or an invoice starts after `as_of`, if answers are about a day in
-  no engagement, or if two freelancers have the same id, ignoring case and surrounding spaces.
+  no engagement, or if two freelancers have the same id, ignoring case, surrounding spaces and
+  the invisible characters of rule 17. An id that's accepted is printed as it was typed.
 - A time of "24:00" is refused, and has to be written as "00:00".
 - A working day runs from its first start to its last end, to the minute. A shift that ends before
   it starts runs past midnight. A log that starts and ends in the same minute counts as having no

@@ -140,6 +140,9 @@ gives is the engagement's.
 | `work_logs` | `date` | `start` and `end`, such as `"09:00"`. Midnight is `"00:00"`, and equal times count as none |
 | `answers` | `by`, and `about`, which is the latest day of the engagement that they're true of | true or false for `supervision`, `company_equipment` and `personal_service` |
 
+Records that list an id twice are refused. Ids are compared without case, surrounding spaces or the
+invisible characters U+00AD, U+200B to U+200F, U+2060 and U+FEFF, wherever those stand.
+
 ## The library
 It's in src/status, and reaches no files or network by itself. Add it to your project with
 `stet add THIS_FOLDER/src/status hr/status`.
@@ -189,6 +192,8 @@ wrong band. [REVIEWS.md](REVIEWS.md) has two such cases, in logs that are cut at
 - **Nothing is lost.** Each engagement is assessed once. Each contract that has begun, and each
   invoice, log and answer, is in exactly one of them. The records are refused if, and only if, an id
   is listed twice, work starts after `as_of`, or an answer is about a day in no engagement.
+- **One person, one id.** Two ids that differ only by the invisible characters under
+  [The input](#the-input) are never both accepted.
 - **Renewals.** Two engagements are always at least the gap apart, and none has a break that long
   inside it. Each day up to `as_of` that was contracted, invoiced or logged counts exactly once, and
   no other day counts.

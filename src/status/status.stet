@@ -102,7 +102,7 @@ pub fn assess(records: Records, rules: Rules) -> List<Assessment> fails Refusal 
 
     invariant are_distinct(done)
     invariant every key: Text {
-      seen.has(key) == any one in done { unicode.name_key(one.id) == key }
+      seen.has(key) == any one in done { id_key(one.id) == key }
     }
 
     // Nobody so far had evidence that would have gone unseen.
@@ -115,7 +115,7 @@ pub fn assess(records: Records, rules: Rules) -> List<Assessment> fails Refusal 
     }
 
     // Two entries for one person would hide the renewals between them.
-    if not seen.add(unicode.name_key(freelancer.id)) {
+    if not seen.add(id_key(freelancer.id)) {
       fail Refusal { freelancer: freelancer.id, reason: :listed_twice }
     }
 
@@ -133,11 +133,21 @@ pub fn assess(records: Records, rules: Rules) -> List<Assessment> fails Refusal 
   assessments
 }
 
+// Two ids are one person's if they have the same key.
+fn id_key(id: Str) -> Text {
+  claim result == unicode.name_key(Text.from_chars(visible(id)))
+
+  // These go first, since one could hide a space at either end, or part a letter from its accent.
+  unicode.name_key(Text.from_chars(id.char_list().filter(c => not is_invisible(c))))
+}
+
+fn is_invisible(c: Char) -> Bool {
+  c is '\u{ad}' | '\u{200b}'..='\u{200f}' | '\u{2060}' | '\u{feff}'
+}
+
 spec fn are_distinct(freelancers: [Freelancer]) -> Bool {
   every j in 0..freelancers.size {
-    every i in 0..j {
-      unicode.name_key(freelancers[i].id) != unicode.name_key(freelancers[j].id)
-    }
+    every i in 0..j { id_key(freelancers[i].id) != id_key(freelancers[j].id) }
   }
 }
 
