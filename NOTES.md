@@ -1,11 +1,10 @@
 # Notes
 
 ## Open questions about the spec
-- **Should a contract that begins after a long break bring a warning of its own?** The ticket on
-  warnings adds up the days of every contract. Rules 2 and 3 outrank that, so a day that two contracts
-  share counts once, and the count stops at a break of at least the gap. What follows is another
-  engagement, which has no factors yet to give a band. So even if it would reach `min_days` alone,
-  there's no warning until it has begun.
+- **Should a row that begins at the usual start be a new day, even with no pause before it?** The
+  ticket on midnight makes work with no pause one shift. So overtime from 22:00 to 08:00 and that
+  day's work from 08:00 are one shift, and the second day's start isn't seen. Such nights can leave
+  too few days, or make the hours look free. That's outside rule 7, which stops at 05:00.
 
 ## Rules that must always hold
 1. What really happened outranks any contract term that contradicts it, and the contradiction is
@@ -63,12 +62,16 @@
 - A freelancer's latest engagement gets a warning if it's short of `min_days`, and contracted days
   after `as_of` will bring it there by 9999-12-31. The warning gives that day, and the band with
   continuity and today's other factors, even if that's today's band.
+- A contract after a break of at least the gap brings no warning until it has begun, even if it would
+  reach `min_days` alone.
 - For a warning, an invoice's days after `as_of` neither count nor shorten a break. A break that's
   under way on `as_of` is measured from the engagement's last day, which may be logged or invoiced.
 - The records are refused if a log or an invoice starts after `as_of`, if answers are about a day in
   no engagement, or if two freelancers have the same id, ignoring case, surrounding spaces and
   the invisible characters of rule 17. An id that's accepted is printed as it was typed.
 - A time of "24:00" is refused, and has to be written as "00:00".
+- Working days are found within one engagement. So with a `renewal_gap_days` of 0, work after midnight
+  on an engagement's first date is a start in it, and not the previous engagement's overtime.
 - A working day runs from its first start to its last end, to the minute. A shift that ends before
   it starts runs past midnight. A log that starts and ends in the same minute counts as having no
   times, so its date is engaged, and counts against the coverage unless another log gives it times.

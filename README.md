@@ -187,7 +187,7 @@ These hold for any rules and records that are given to `assess`, whenever it ret
 
 For fixed hours and dependence, the proofs start from the days and dong that the report shows.
 **Counting the working days and apportioning the dong are only tested,** and a wrong count can give a
-wrong band. [REVIEWS.md](REVIEWS.md) has two such cases, in logs that are cut at midnight.
+wrong band.
 
 - **Nothing is lost.** Each engagement is assessed once. Each contract that has begun, and each
   invoice, log and answer, is in exactly one of them. The records are refused if, and only if, an id
@@ -202,7 +202,8 @@ wrong band. [REVIEWS.md](REVIEWS.md) has two such cases, in logs that are cut at
   practice that counts, except in the two cases under [Recent practice](#recent-practice).
 - **The stretch.** An engagement has one just when it spans more than `recent_days`, and it's exactly
   that many last days. It has the records that hadn't ended before it, counts each of its engaged days
-  once, and is measured as the whole is, apart from continuity. It decides a factor in just those two
+  once, and is measured as the whole is, apart from continuity. Its hours are measured with the earlier
+  logs too, but those never make up for too few of its own. It decides a factor in just those two
   cases, and a factor shows independence just when both it and the whole do.
 - **Recent practice clears nobody.** The band is never lower than that of the whole alone, or of the
   stretch alone. The whole alone gets the band that the engagement has without `recent_days`.
@@ -236,9 +237,12 @@ wrong band. [REVIEWS.md](REVIEWS.md) has two such cases, in logs that are cut at
   all that it was billed, unless an invoice has days outside those that are judged.
 
 ## What's only tested
-- Sorting shifts into working days, and counting the regular ones. That includes that enough days
-  give an answer, and that too few don't, even if each has several logs. That overtime doesn't make
-  hours look free is tested for working days of up to 20 hours, or 22 in a single log.
+- Sorting logs into shifts and working days, which of those began in the stretch, and counting the
+  regular ones. That includes that enough days give an answer, and that too few don't, even if each has
+  several logs, and that a new row at midnight changes neither count, in the whole or the stretch.
+- That overtime doesn't make hours look free. It's tested until 05:00 for days that start between 06:00
+  and noon, in the whole and the stretch. For other starts, it's tested for a daily routine of up to 20
+  hours whose pauses are under 12, or 22 hours in a single log.
 - The exact part of other income, or of an invoice that's unfinished or crosses the stretch's edge,
   that falls on the invoiced days, and that rounding it never lowers the company's share.
 - The order of the contradictions and the changes, and that none is listed twice.

@@ -102,6 +102,11 @@ test "overtime is over by 05:00, and within 23 hours of the day's start" {
   expect measure(logs, usual).logged_days == days
 }
 
+test "a night that runs into the next day's work with no pause is one shift with it" {
+  logs = [shift("2026-03-02", "22:00", "08:00"), shift("2026-03-03", "08:00", "21:00")]
+  expect measure(logs, usual).logged_days == 1
+}
+
 test "an early worker's next morning isn't overtime, even if it's over by 05:00" {
   mornings = ["2026-03-02", "2026-03-03", "2026-03-04"].map(day => shift(day, "02:00", "04:00"))
   expect measure(mornings + [shift("2026-03-03", "19:30", "20:30")], usual)
