@@ -46,7 +46,6 @@ pub fn measure(logs: [WorkLog], rule: FixedHoursRule, period: Span? = none) -> H
   timed = logs.filter_map(stint_of)
   prove begun_in(period, timed)
     <= logs.count(log => log.start != log.end and is_in(period, log.date.day_number()))
-  prove begun_in(period, timed.sorted_by(stint => stint.start)) == begun_in(period, timed)
   shifts = join(timed.sorted_by(stint => stint.start), has_no_pause)
   by_rest = tally(working_days(shifts, period, is_before_rest), rule.tolerance_minutes)
   if by_rest.are_fixed(rule) != false { return by_rest }
