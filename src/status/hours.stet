@@ -108,7 +108,12 @@ fn working_days(
     .filter(day => is_in(period, day.first_date()))
 }
 
-fn is_in(period: Span?, day: Int) -> Bool { period?.has(day) else true }
+fn is_in(period: Span?, day: Int) -> Bool {
+  // The claim that earlier logs never make up for too few in a period rests on this.
+  claim result == if period is some(span) { span.first <= day <= span.last } else { true }
+
+  period?.has(day) else true
+}
 
 // The limit on the day's length keeps an early worker's next morning from passing for overtime.
 fn is_overtime(day: Stint, shift: Stint) -> Bool {
