@@ -50,7 +50,7 @@ test "bad input is named, and no report is printed" with scenarios {
   })
 }
 
-// F01's contract is renewed the day after it ends, under `id`.
+// F01's contract is signed_ahead the day after it ends, under `id`.
 fn with_renewal_under(id: Text, scene: fn()) {
   first = samples.contract("A", "2025-07-01", "2026-03-31")
   renewal = Contract { id: "B", from: samples.date("2026-04-01") }
@@ -254,8 +254,12 @@ test "the JSON has a warning only where there is one" with scenarios {
 }
 
 test "--drift prints a warning, but lists nobody because of one" with scenarios {
-  stale = Freelancer { ..samples.renewed(), answers: [samples.same_answers("2026-03-01", false)] }
-  with_freelancers([samples.renewed(), stale], () => {
+  stale = Freelancer {
+    ..samples.signed_ahead(),
+    answers: [samples.same_answers("2026-03-01", false)],
+  }
+
+  with_freelancers([samples.signed_ahead(), stale], () => {
     parts = run_command("rules records").stdout.split_text("\n\n").map(part => copy part)
     expect parts[0].contains("Ahead")
     expect parts[1].lines()[1..3] == [

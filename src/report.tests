@@ -1,7 +1,7 @@
 import ./status/drawn { DrawnFreelancer, DrawnRules, LastDay }
 import ./status/records { Answers, Freelancer, Invoice, Records, Terms, WorkLog }
 import ./status/rules { Rules }
-import ./status/samples { contract, date, demo_rules, erratic, invoice, shift }
+import ./status/samples { contract, date, demo_rules, erratic, invoice, work_log }
 
 // Returns the rows of one section, with single spaces between their words.
 fn rows_under(title: Text, printed: Text) -> List<Text> {
@@ -122,16 +122,16 @@ fn in_march(starts: [Str], terms: Terms = Terms {}) -> Freelancer {
     contracts: [contract("A", "2026-03-01", "2026-03-31", terms)],
     work_logs: List.filled_by(
       starts.size,
-      at => shift("2026-03-{(at + 2).zero_pad(2)}", starts[at], "18:00"),
+      at => work_log("2026-03-{(at + 2).zero_pad(2)}", starts[at], "18:00"),
     ),
   }
 }
 
 test "overtime and a Saturday morning don't make the hours free" {
   var freelancer = in_march(["09:00"; 6], Terms { fixed_hours: false })
-  freelancer.work_logs[1] = shift("2026-03-03", "09:00", "20:00")
-  freelancer.work_logs[3] = shift("2026-03-05", "09:00", "20:00")
-  freelancer.work_logs[5] = shift("2026-03-07", "09:00", "12:00")
+  freelancer.work_logs[1] = work_log("2026-03-03", "09:00", "20:00")
+  freelancer.work_logs[3] = work_log("2026-03-05", "09:00", "20:00")
+  freelancer.work_logs[5] = work_log("2026-03-07", "09:00", "12:00")
   freelancer.answers.push(Answers {
     by: "Lead",
     about: date("2026-03-31"),
@@ -178,7 +178,7 @@ test "a date counts once however many logs it has, and equal times count as none
   var freelancer = partly_timed(erratic, "2026-03-11")
   freelancer.work_logs.append(copy freelancer.work_logs)
   freelancer.work_logs.push(WorkLog { date: date("2026-03-02") })
-  freelancer.work_logs.push(shift("2026-03-12", "09:00:00", "09:00:30"))
+  freelancer.work_logs.push(work_log("2026-03-12", "09:00:00", "09:00:30"))
   expect row_for(:fixed_hours, report_on(freelancer))
     == "unknown times on 5 of 11 logged dates, too few to tell"
 }

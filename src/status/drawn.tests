@@ -20,7 +20,7 @@ pub fn day(number: Int) -> Date {
 
 pub data DrawnContract { from: Day, extra_days: Few, terms: Terms }
 pub data DrawnInvoice { from: Day, extra_days: Few, dong: u8 }
-pub data DrawnLog { date: Day, shift: (Few, Few)? }
+pub data DrawnLog { date: Day, times: (Few, Few)? }
 
 pub data DrawnFreelancer {
   contracts: List<DrawnContract>,
@@ -73,12 +73,13 @@ fn DrawnFreelancer.freelancer(self, number: Int, last_day: Int) -> Freelancer {
   made
 }
 
-fn DrawnInvoice.invoice(self, stretch: Int) -> Invoice {
-  Invoice { from: day(@from), to: day(@from + stretch * @extra_days), dong: @dong }
+// `scale` multiplies its extra days, so that other income often outlasts the invoices.
+fn DrawnInvoice.invoice(self, scale: Int) -> Invoice {
+  Invoice { from: day(@from), to: day(@from + scale * @extra_days), dong: @dong }
 }
 
 fn DrawnLog.work_log(self) -> WorkLog {
-  (start, end) = @shift else return WorkLog { date: day(@date) }
+  (start, end) = @times else return WorkLog { date: day(@date) }
   WorkLog {
     date: day(@date),
     start: TimeOfDay.of(5 * start, 0, 0),

@@ -1,7 +1,7 @@
-import ./samples { contract, date, invoice, shift }
+import ./samples { contract, date, invoice, work_log }
 
 // February and March, which have 59 days, lie between the two contracts.
-fn renewed() -> Freelancer {
+fn with_a_break() -> Freelancer {
   Freelancer {
     id: "F1",
     name: "An",
@@ -17,37 +17,37 @@ fn found(freelancer: Freelancer, gap: Size) -> List<Engagement> {
 }
 
 test "renewals are one engagement only if they're less than the gap apart" {
-  expect found(renewed(), 60).map(one => one.engaged_days) == [61]
-  expect found(renewed(), 59).map(one => one.engaged_days) == [31, 30]
+  expect found(with_a_break(), 60).map(one => one.engaged_days) == [61]
+  expect found(with_a_break(), 59).map(one => one.engaged_days) == [31, 30]
 }
 
 test "a day that's in two contracts, an invoice and a log counts once" {
-  var freelancer = renewed()
+  var freelancer = with_a_break()
   freelancer.contracts.push(contract("C", "2026-01-20", "2026-02-02"))
   freelancer.invoices = [invoice("2026-01-01", "2026-01-31", 1)]
-  freelancer.work_logs = [shift("2026-01-21", "09:00", "18:00")]
+  freelancer.work_logs = [work_log("2026-01-21", "09:00", "18:00")]
   expect found(freelancer, 60).map(one => (one.engaged_days, one.contracted_days)) == [(63, 63)]
 }
 
 test "work that's logged during a break on paper closes the break" {
-  freelancer = Freelancer { ..renewed(), work_logs: [WorkLog { date: date("2026-03-02") }] }
+  freelancer = Freelancer { ..with_a_break(), work_logs: [WorkLog { date: date("2026-03-02") }] }
   expect found(freelancer, 30).map(one => (one.engaged_days, one.contracted_days)) == [(62, 61)]
 }
 
 test "so does work that's invoiced" {
-  freelancer = Freelancer { ..renewed(), invoices: [invoice("2026-02-15", "2026-03-14", 1)] }
+  freelancer = Freelancer { ..with_a_break(), invoices: [invoice("2026-02-15", "2026-03-14", 1)] }
   expect found(freelancer, 30).map(one => (one.engaged_days, one.contracted_days)) == [(89, 61)]
 }
 
 test "work with no contract near it is an engagement of its own" {
-  freelancer = Freelancer { ..renewed(), invoices: [invoice("2026-09-01", "2026-09-30", 1)] }
+  freelancer = Freelancer { ..with_a_break(), invoices: [invoice("2026-09-01", "2026-09-30", 1)] }
   expect found(freelancer, 30).map(one => one.contracts.size) == [1, 1, 0]
 }
 
 test "days after the assessment don't count" {
   running = Contract { id: "A", from: date("2026-12-01"), to: each(none, some(date("9999-12-31"))) }
   freelancer = Freelancer {
-    ..renewed(),
+    ..with_a_break(),
     contracts: [running, contract("B", "2027-01-01", "2027-06-30")],
   }
 
@@ -56,10 +56,10 @@ test "days after the assessment don't count" {
 
 test "each engagement gets only its own evidence" {
   freelancer = Freelancer {
-    ..renewed(),
+    ..with_a_break(),
     invoices: [invoice("2026-01-01", "2026-01-31", 1)],
     other_income: [invoice("2025-01-01", "2026-12-31", 2), invoice("2026-02-01", "2026-03-31", 3)],
-    work_logs: [shift("2026-04-01", "09:00", "18:00")],
+    work_logs: [work_log("2026-04-01", "09:00", "18:00")],
     answers: [Answers { by: "Lead", about: date("2026-04-30") }],
   }
 
@@ -78,7 +78,7 @@ fn last_days_of(freelancer: Freelancer, days: Positive) -> Engagement {
 }
 
 test "only an engagement that spans more days has a stretch, however few of them were engaged" {
-  whole = found(renewed(), 60)[0]
+  whole = found(with_a_break(), 60)[0]
   expect whole.last_days(each(120, Int.max_value())) is none
   expect whole.last_days(119)?.span
     == Span { first: date("2026-01-02").day_number(), last: date("2026-04-30").day_number() }
@@ -86,7 +86,7 @@ test "only an engagement that spans more days has a stretch, however few of them
 
 test "a stretch has the contracts that ran on any of its days, and counts its own days" {
   (days, ids, engaged) = each((90, "B,A", 31), (89, "B", 30), (1, "B", 1))
-  stretch = last_days_of(renewed(), days)
+  stretch = last_days_of(with_a_break(), days)
   expect stretch.contracts.map(signed => signed.id).join(",") == ids
   expect (stretch.engaged_days, stretch.contracted_days) == (engaged, engaged)
 }
@@ -95,7 +95,7 @@ test "a stretch has the evidence of its first day, and none of the day before" {
   (before, first) = (date("2026-03-30"), date("2026-03-31"))
   billed = [invoice("2026-01-01", "2026-03-30", 1), invoice("2026-01-01", "2026-03-31", 2)]
   freelancer = Freelancer {
-    ..renewed(),
+    ..with_a_break(),
     invoices: billed,
     other_income: billed,
     work_logs: [WorkLog { date: before }, WorkLog { date: first }],

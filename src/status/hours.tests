@@ -2,7 +2,7 @@ import time { Date }
 import ./drawn { HalfHour, Lateness, MorningWeek, worked }
 import ./model
 import ./rules { Percent }
-import ./samples { date, shift }
+import ./samples { date, work_log }
 
 const usual = FixedHoursRule { min_logged_days: 2, tolerance_minutes: 30, min_percent: 80 }
 
@@ -13,10 +13,10 @@ expect Hours { logged_days: 1, regular_days: 1 }.are_fixed(usual) is none
 
 test "a lunch break or a repeated entry is still one day, and a log with no times is none" {
   logs = [
-    shift("2026-03-02", "13:00", "18:00"),
-    shift("2026-03-03", "09:00", "18:00"),
-    shift("2026-03-03", "09:00", "18:00"),
-    shift("2026-03-02", "09:00", "12:00"),
+    work_log("2026-03-02", "13:00", "18:00"),
+    work_log("2026-03-03", "09:00", "18:00"),
+    work_log("2026-03-03", "09:00", "18:00"),
+    work_log("2026-03-02", "09:00", "12:00"),
     WorkLog { date: date("2026-03-04") },
   ]
 
@@ -24,17 +24,17 @@ test "a lunch break or a repeated entry is still one day, and a log with no time
 }
 
 test "the tolerance reaches both ways from the schedule" {
-  early = shift("2026-03-02", "08:30", "17:30")
-  expect measure([early, shift("2026-03-03", "09:30", "18:30")], usual).regular_days == 2
-  expect measure([early, shift("2026-03-03", "09:31", "18:30")], usual).regular_days == 1
-  expect measure([early, shift("2026-03-03", "09:30", "18:31")], usual).regular_days == 2
+  early = work_log("2026-03-02", "08:30", "17:30")
+  expect measure([early, work_log("2026-03-03", "09:30", "18:30")], usual).regular_days == 2
+  expect measure([early, work_log("2026-03-03", "09:31", "18:30")], usual).regular_days == 1
+  expect measure([early, work_log("2026-03-03", "09:30", "18:31")], usual).regular_days == 2
 }
 
 test "a tolerance of half a day fits every start, and counts each once" {
   logs = [
-    shift("2026-03-02", "00:00", "04:00"),
-    shift("2026-03-04", "08:00", "12:00"),
-    shift("2026-03-06", "16:00", "20:00"),
+    work_log("2026-03-02", "00:00", "04:00"),
+    work_log("2026-03-04", "08:00", "12:00"),
+    work_log("2026-03-06", "16:00", "20:00"),
   ]
 
   rule = FixedHoursRule { ..usual, tolerance_minutes: each(720, 100_000) }
@@ -42,13 +42,13 @@ test "a tolerance of half a day fits every start, and counts each once" {
 }
 
 test "a night shift is regular whether it ends, starts or pauses around midnight" {
-  ends = [shift("2026-03-02", "16:00", "23:55"), shift("2026-03-03", "16:00", "00:05")]
-  starts = [shift("2026-03-02", "00:05", "08:00"), shift("2026-03-02", "23:55", "08:00")]
+  ends = [work_log("2026-03-02", "16:00", "23:55"), work_log("2026-03-03", "16:00", "00:05")]
+  starts = [work_log("2026-03-02", "00:05", "08:00"), work_log("2026-03-02", "23:55", "08:00")]
   pauses = [
-    shift("2026-03-02", "22:00", "02:00"),
-    shift("2026-03-03", "03:00", "06:00"),
-    shift("2026-03-03", "22:00", "02:00"),
-    shift("2026-03-04", "03:00", "06:00"),
+    work_log("2026-03-02", "22:00", "02:00"),
+    work_log("2026-03-03", "03:00", "06:00"),
+    work_log("2026-03-03", "22:00", "02:00"),
+    work_log("2026-03-04", "03:00", "06:00"),
   ]
 
   two_nights = Hours { logged_days: 2, regular_days: 2 }
@@ -59,10 +59,10 @@ test "a night shift is regular whether it ends, starts or pauses around midnight
 
 test "too few regular nights show nothing, though they touch enough dates" {
   nights = [
-    shift("2026-03-02", "22:00", "02:00"),
-    shift("2026-03-03", "03:00", "06:00"),
-    shift("2026-03-03", "22:00", "02:00"),
-    shift("2026-03-04", "03:00", "06:00"),
+    work_log("2026-03-02", "22:00", "02:00"),
+    work_log("2026-03-03", "03:00", "06:00"),
+    work_log("2026-03-03", "22:00", "02:00"),
+    work_log("2026-03-04", "03:00", "06:00"),
   ]
 
   rule = FixedHoursRule { ..usual, min_logged_days: 3 }
@@ -72,10 +72,10 @@ test "too few regular nights show nothing, though they touch enough dates" {
 
 test "too few nights show nothing, even if one of them ran late" {
   nights = [
-    shift("2026-03-02", "22:00", "02:00"),
-    shift("2026-03-03", "03:00", "06:00"),
-    shift("2026-03-05", "22:00", "02:00"),
-    shift("2026-03-06", "03:00", "08:00"),
+    work_log("2026-03-02", "22:00", "02:00"),
+    work_log("2026-03-03", "03:00", "06:00"),
+    work_log("2026-03-05", "22:00", "02:00"),
+    work_log("2026-03-06", "03:00", "08:00"),
   ]
 
   rule = FixedHoursRule { ..usual, min_logged_days: 3 }
@@ -84,12 +84,12 @@ test "too few nights show nothing, even if one of them ran late" {
 
 test "a working day may run past both noon and midnight" {
   logs = [
-    shift("2026-03-02", "11:00", "15:00"),
-    shift("2026-03-02", "16:00", "20:00"),
-    shift("2026-03-03", "00:30", "02:00"),
-    shift("2026-03-03", "11:00", "15:00"),
-    shift("2026-03-03", "16:00", "20:00"),
-    shift("2026-03-04", "00:30", "02:00"),
+    work_log("2026-03-02", "11:00", "15:00"),
+    work_log("2026-03-02", "16:00", "20:00"),
+    work_log("2026-03-03", "00:30", "02:00"),
+    work_log("2026-03-03", "11:00", "15:00"),
+    work_log("2026-03-03", "16:00", "20:00"),
+    work_log("2026-03-04", "00:30", "02:00"),
   ]
 
   expect measure(logs, usual) == Hours { logged_days: 2, regular_days: 2 }
@@ -98,33 +98,33 @@ test "a working day may run past both noon and midnight" {
 test "overtime is over by 05:00, and within 23 hours of the day's start" {
   (start, end, days) =
     each(("08:00", "05:00", 1), ("08:00", "05:01", 2), ("04:00", "03:00", 1), ("04:00", "03:01", 2))
-  logs = [shift("2026-03-02", start, "12:00"), shift("2026-03-03", "02:00", end)]
+  logs = [work_log("2026-03-02", start, "12:00"), work_log("2026-03-03", "02:00", end)]
   expect measure(logs, usual).logged_days == days
 }
 
 test "a night that runs into the next day's work with no pause is one shift with it" {
-  logs = [shift("2026-03-02", "22:00", "08:00"), shift("2026-03-03", "08:00", "21:00")]
+  logs = [work_log("2026-03-02", "22:00", "08:00"), work_log("2026-03-03", "08:00", "21:00")]
   expect measure(logs, usual).logged_days == 1
 }
 
 test "an early worker's next morning isn't overtime, even if it's over by 05:00" {
-  mornings = ["2026-03-02", "2026-03-03", "2026-03-04"].map(day => shift(day, "02:00", "04:00"))
-  expect measure(mornings + [shift("2026-03-03", "19:30", "20:30")], usual)
+  mornings = ["2026-03-02", "2026-03-03", "2026-03-04"].map(day => work_log(day, "02:00", "04:00"))
+  expect measure(mornings + [work_log("2026-03-03", "19:30", "20:30")], usual)
     == Hours { logged_days: 3, regular_days: 3 }
 }
 
 test "a day isn't counted twice for having a lunch break" {
-  logs = [shift("2026-03-02", "09:00", "12:00"), shift("2026-03-02", "13:00", "18:00")]
+  logs = [work_log("2026-03-02", "09:00", "12:00"), work_log("2026-03-02", "13:00", "18:00")]
   expect measure(logs, FixedHoursRule { ..usual, min_percent: 50 }).logged_days == 1
 }
 
 test "an afternoon and the next morning are two days" {
   logs = [
-    shift("2026-03-02", "09:00", "18:00"),
-    shift("2026-03-03", "09:00", "18:00"),
-    shift("2026-03-04", "09:00", "18:00"),
-    shift("2026-03-07", "13:00", "20:00"),
-    shift("2026-03-08", "11:00", "20:00"),
+    work_log("2026-03-02", "09:00", "18:00"),
+    work_log("2026-03-03", "09:00", "18:00"),
+    work_log("2026-03-04", "09:00", "18:00"),
+    work_log("2026-03-07", "13:00", "20:00"),
+    work_log("2026-03-08", "11:00", "20:00"),
   ]
 
   expect measure(logs, FixedHoursRule { ..usual, min_percent: 75 })
@@ -133,17 +133,17 @@ test "an afternoon and the next morning are two days" {
 
 test "a split shift is regular even if its pause is as long as a rest" {
   logs = ["2026-03-02", "2026-03-03"].flat_map(day => [
-    shift(day, "07:00", "09:00"),
-    shift(day, "21:00", "23:00"),
+    work_log(day, "07:00", "09:00"),
+    work_log(day, "21:00", "23:00"),
   ])
   expect measure(logs, usual) == Hours { logged_days: 2, regular_days: 2 }
 }
 
 test "a day off that a timesheet gives as 00:00 to 00:00 doesn't show free hours" {
   logs = [
-    shift("2026-03-05", "09:00", "18:00"),
-    shift("2026-03-06", "09:00", "18:00"),
-    shift("2026-03-07", "00:00", "00:00"),
+    work_log("2026-03-05", "09:00", "18:00"),
+    work_log("2026-03-06", "09:00", "18:00"),
+    work_log("2026-03-07", "00:00", "00:00"),
   ]
 
   expect measure(logs, usual) == Hours { logged_days: 2, regular_days: 2 }

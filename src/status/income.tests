@@ -50,9 +50,9 @@ test "the largest amounts don't overflow" {
   expect income.is_dependent(three_quarters)
 }
 
-type Day = Int where 0 <= it <= 12
+type BilledDay = Int where 0 <= it <= 12
 
-fn billed(days: (Day, Day), dong: Dong) -> Invoice {
+fn billed(days: (BilledDay, BilledDay), dong: Dong) -> Invoice {
   Invoice {
     from: Date.from_day_number(min(days.0, days.1)),
     to: Date.from_day_number(max(days.0, days.1)),
@@ -61,9 +61,9 @@ fn billed(days: (Day, Day), dong: Dong) -> Invoice {
 }
 
 test "invoices and other income that overlap in any way match the model" (
-  ours: List<((Day, Day), Dong)>,
-  theirs: List<((Day, Day), Dong)>,
-  days: (Day, Day),
+  ours: List<((BilledDay, BilledDay), Dong)>,
+  theirs: List<((BilledDay, BilledDay), Dong)>,
+  days: (BilledDay, BilledDay),
 ) {
   invoices = ours.map(one => billed(one.0, one.1))
   other_income = theirs.map(one => billed(one.0, one.1))
@@ -81,9 +81,9 @@ fn exactly_earned(invoices: [Invoice], days: [Date]) -> Int {
 }
 
 test "the company's share is never less than it would be in exact fractions" (
-  ours: List<((Day, Day), u8)>,
-  theirs: List<((Day, Day), u8)>,
-  days: (Day, Day),
+  ours: List<((BilledDay, BilledDay), u8)>,
+  theirs: List<((BilledDay, BilledDay), u8)>,
+  days: (BilledDay, BilledDay),
 ) {
   invoices = ours.map(one => billed(one.0, one.1))
   other_income = theirs.map(one => billed(one.0, one.1))

@@ -6,7 +6,7 @@ import ./findings { Basis, Leaning }
 import ./hours { Hours }
 import ./records { Answers, Freelancer, Records, Terms, WorkLog }
 import ./rules { Percent, Rules }
-import ./samples { contract, date, demo_rules, invoice, recent_rules, shift }
+import ./samples { contract, date, demo_rules, invoice, recent_rules, work_log }
 import ./status
 import ./verdicts { Verdict }
 
@@ -38,7 +38,7 @@ fn in_december(take logs: List<WorkLog>) -> Verdict {
 }
 
 fn december(day: Int, start: Text, end: Text) -> WorkLog {
-  shift("2026-12-{day.zero_pad(2)}", start, end)
+  work_log("2026-12-{day.zero_pad(2)}", start, end)
 }
 
 const weekdays = [7, 8, 9, 10, 11]
@@ -46,7 +46,7 @@ const weekdays = [7, 8, 9, 10, 11]
 fn office_week() -> List<WorkLog> { weekdays.map(day => december(day, "08:00", "17:00")) }
 
 // Returns where fixed hours points, and the contracts that it contradicts.
-fn ruling(verdict: Verdict) -> (Leaning, List<Text>) {
+fn leaning_and_contradicted(verdict: Verdict) -> (Leaning, List<Text>) {
   finding = verdict.findings[Int(Factor.fixed_hours)]
   (finding.points_to, finding.contradicted_contracts)
 }
@@ -59,7 +59,7 @@ test "overnight overtime isn't freedom, in one row or in two" {
   ])
   verdict = in_december(office_week() + each(whole, cut))
   expect verdict.practice.hours == Hours { logged_days: 5, regular_days: 5 }
-  expect ruling(verdict) == (:employment, ["A"])
+  expect leaning_and_contradicted(verdict) == (:employment, ["A"])
   expect verdict.band == :employee
 }
 
@@ -73,7 +73,7 @@ test "free evenings aren't fixed hours, in one row or in two" {
 
   verdict = in_december(each(whole, cut))
   expect verdict.practice.hours == Hours { logged_days: 5, regular_days: 1 }
-  expect ruling(verdict) == (:independence, [])
+  expect leaning_and_contradicted(verdict) == (:independence, [])
   expect verdict.contradictions.is_empty()
   expect (verdict.band, verdict.band_without_unknowns) == (:borderline, :contractor)
 }
@@ -83,7 +83,7 @@ test "an hour after midnight isn't freedom, even after a Sunday evening's work" 
   logs[0] = december(7, "08:00", each("17:00", "17:01"))
   verdict = in_december(logs)
   expect verdict.practice.hours == Hours { logged_days: 6, regular_days: 5 }
-  expect ruling(verdict) == (:employment, ["A"])
+  expect leaning_and_contradicted(verdict) == (:employment, ["A"])
   expect verdict.band == :employee
 }
 
@@ -91,7 +91,7 @@ test "an early worker's evenings aren't freedom" {
   mornings = weekdays.map(day => december(day, "03:00", "07:00"))
   verdict = in_december(mornings + [december(7, "19:30", "20:30"), december(9, "21:00", "22:00")])
   expect verdict.practice.hours == Hours { logged_days: 5, regular_days: 5 }
-  expect ruling(verdict) == (:employment, ["A"])
+  expect leaning_and_contradicted(verdict) == (:employment, ["A"])
 }
 
 test "free mornings aren't fixed hours, however regular the afternoons are" {
@@ -102,12 +102,13 @@ test "free mornings aren't fixed hours, however regular the afternoons are" {
   ]))
 
   expect verdict.practice.hours == Hours { logged_days: 5, regular_days: 1 }
-  expect ruling(verdict) == (:independence, [])
+  expect leaning_and_contradicted(verdict) == (:independence, [])
 }
 
 // They kept free hours in June, and the stretch begins on 1 July.
 fn after_free_june(later_logs: [WorkLog]) -> Verdict {
-  june = List.filled_by(5, at => shift("2026-06-{22 + at}", "{10 + 2 * at}:00", "{11 + 2 * at}:00"))
+  june =
+    List.filled_by(5, at => work_log("2026-06-{22 + at}", "{10 + 2 * at}:00", "{11 + 2 * at}:00"))
   freelancer = Freelancer {
     ..under_contract("2026-01-01", "2026-12-31", june + later_logs),
     invoices: [invoice("2026-01-01", "2026-12-31", 100_000_000)],
@@ -120,23 +121,25 @@ fn after_free_june(later_logs: [WorkLog]) -> Verdict {
 fn basis(verdict: Verdict) -> Basis? { verdict.findings[Int(Factor.fixed_hours)].comparison?.basis }
 
 test "overtime on the night before the stretch doesn't hide a drift" {
-  office =
-    ["06-30", "07-01", "07-02", "07-03", "07-06"].map(day => shift("2026-{day}", "08:00", "17:00"))
-  overtime = shift(each("2026-07-01", "2026-07-02"), "00:30", "01:30")
-  verdict = after_free_june(office + [shift("2026-07-07", "13:00", "17:00"), overtime])
+  office = ["06-30", "07-01", "07-02", "07-03", "07-06"].map(
+    day => work_log("2026-{day}", "08:00", "17:00")
+  )
+  overtime = work_log(each("2026-07-01", "2026-07-02"), "00:30", "01:30")
+  verdict = after_free_june(office + [work_log("2026-07-07", "13:00", "17:00"), overtime])
   expect verdict.stretch?.practice.hours == Hours { logged_days: 5, regular_days: 4 }
-  expect ruling(verdict) == (:employment, ["A"])
+  expect leaning_and_contradicted(verdict) == (:employment, ["A"])
   expect basis(verdict) == :recent_practice
   expect verdict.band == :employee and verdict.has_drifted()
 }
 
 test "the evening before the stretch doesn't make four working days pass for five" {
-  whole = [shift("2026-06-30", "20:00", "01:00")]
-  cut = [shift("2026-06-30", "20:00", "00:00"), shift("2026-07-01", "00:00", "01:00")]
-  july = List.filled_by(4, at => shift("2026-07-0{2 + at}", "{10 + 2 * at}:00", "{11 + 2 * at}:00"))
+  whole = [work_log("2026-06-30", "20:00", "01:00")]
+  cut = [work_log("2026-06-30", "20:00", "00:00"), work_log("2026-07-01", "00:00", "01:00")]
+  july =
+    List.filled_by(4, at => work_log("2026-07-0{2 + at}", "{10 + 2 * at}:00", "{11 + 2 * at}:00"))
   verdict = after_free_june(july + each(whole, cut))
   expect verdict.stretch?.practice.hours == Hours { logged_days: 4, regular_days: 1 }
-  expect ruling(verdict) == (:unknown, [])
+  expect leaning_and_contradicted(verdict) == (:unknown, [])
   expect basis(verdict) == :stale_evidence
   expect (verdict.band, verdict.band_without_unknowns) == (:employee, :borderline)
   expect verdict.has_drifted()

@@ -31,17 +31,17 @@ pub fn invoice(from: Text, to: Text, dong: Dong) -> Invoice {
   Invoice { from: date(from), to: date(to), dong }
 }
 
-pub fn shift(day: Text, start: Text, end: Text) -> WorkLog {
+pub fn work_log(day: Text, start: Text, end: Text) -> WorkLog {
   WorkLog { date: date(day), start: TimeOfDay.parse(start), end: TimeOfDay.parse(end) }
 }
 
 pub const erratic = ["07:00", "09:00", "11:00", "13:00", "15:00"]
 
 // The logs are of `first_day` and the days after it, and end at 18:00.
-pub fn shifts(first_day: Text, starts: [Str]) -> List<WorkLog> {
+pub fn daily_logs(first_day: Text, starts: [Str]) -> List<WorkLog> {
   List.filled_by(starts.size, at => {
     day = date(first_day).plus_days(at) else panic("that's a date")
-    shift("{day}", starts[at], "18:00")
+    work_log("{day}", starts[at], "18:00")
   })
 }
 
@@ -76,7 +76,7 @@ pub fn drifted(noes_about: Text = "2026-07-01") -> Freelancer {
       invoice("2025-01-01", "2026-06-30", 500_000_000),
       invoice("2026-07-01", "2026-12-31", 0),
     ],
-    work_logs: shifts("2026-03-02", erratic) + shifts("2026-07-06", ["09:00"; 5]),
+    work_logs: daily_logs("2026-03-02", erratic) + daily_logs("2026-07-06", ["09:00"; 5]),
     answers: [same_answers(noes_about, false)],
   }
 }
@@ -87,13 +87,13 @@ pub fn improved() -> Freelancer {
     ..for_2026(),
     invoices: [invoice("2026-01-01", "2026-12-31", 100_000_000)],
     other_income: [invoice("2026-01-01", "2026-12-31", 900_000_000)],
-    work_logs: shifts("2026-07-06", erratic),
+    work_logs: daily_logs("2026-07-06", erratic),
     answers: [same_answers("2026-03-01", true), same_answers("2026-12-31", false)],
   }
 }
 
 // They have 361 days by the end of 2026, and have signed for 2027.
-pub fn renewed() -> Freelancer {
+pub fn signed_ahead() -> Freelancer {
   Freelancer {
     id: "F1",
     name: "An",

@@ -34,11 +34,11 @@ test "with a gap of 0, counting goes on only through spans that share a day" {
 }
 
 type Start = Int where 0 <= it < 40
-type Few = Int where 0 <= it <= 6
+type UpToSix = Int where 0 <= it <= 6
 
 test "joining and counting agree with a walk through the calendar" (
-  drawn: List<(Start, Few)>,
-  gap: Few,
+  drawn: List<(Start, UpToSix)>,
+  gap: UpToSix,
 ) {
   spans = drawn.map(((first, extra)) => days(first, first + extra))
   var runs = List<Span>(), count = 0, free_days = 99

@@ -69,7 +69,7 @@ fn bands_alone(verdict: Verdict) -> (Band?, Band?) {
   (verdict.stretch?.whole_band, verdict.stretch?.stretch_band)
 }
 
-fn ruling(verdict: Verdict, factor: Factor) -> (Leaning, Basis?) {
+fn leaning_and_basis(verdict: Verdict, factor: Factor) -> (Leaning, Basis?) {
   finding = verdict.findings[Int(factor)]
   (finding.points_to, finding.comparison?.basis)
 }
@@ -80,9 +80,9 @@ fn term_of(id: Text, factor: Factor, in_practice: Bool, is_recent: Bool) -> Cont
 
 test "recent practice that shows employment outweighs the early years" {
   verdict = verdict_on(drifted())
-  expect ruling(verdict, :fixed_hours) == (:employment, :recent_practice)
-  expect ruling(verdict, :financial_dependence) == (:employment, :recent_practice)
-  expect ruling(verdict, :supervision) == (:independence, :whole)
+  expect leaning_and_basis(verdict, :fixed_hours) == (:employment, :recent_practice)
+  expect leaning_and_basis(verdict, :financial_dependence) == (:employment, :recent_practice)
+  expect leaning_and_basis(verdict, :supervision) == (:independence, :whole)
   expect verdict.practice.hours == Hours { logged_days: 10, regular_days: 6 }
   expect verdict.contradictions == [term_of("B", :fixed_hours, in_practice: true, is_recent: true)]
   expect standing(verdict) == (:borderline, 7)
@@ -100,7 +100,7 @@ test "without recent days, the whole decides" {
 test "noes from before the stretch are stale" {
   verdict = verdict_on(drifted(noes_about: "2026-06-30"))
   question = each(Factor.supervision, Factor.company_equipment, Factor.personal_service)
-  expect ruling(verdict, question) == (:unknown, :stale_evidence)
+  expect leaning_and_basis(verdict, question) == (:unknown, :stale_evidence)
   expect standing(verdict) == (:employee, 12)
   expect verdict.band_without_unknowns == :borderline
 }
@@ -114,12 +114,12 @@ test "a stale no still contradicts an earlier contract, but not one of the stret
 
   freelancer.contracts[0].terms.supervision = true
   only_earlier = verdict_on(freelancer)
-  expect ruling(only_earlier, :supervision) == (:unknown, :stale_evidence)
+  expect leaning_and_basis(only_earlier, :supervision) == (:unknown, :stale_evidence)
   expect only_earlier.contradictions == expected
 
   freelancer.contracts[1].terms.supervision = true
   both = verdict_on(freelancer)
-  expect ruling(both, :supervision) == (:employment, :stale_evidence)
+  expect leaning_and_basis(both, :supervision) == (:employment, :stale_evidence)
   expect both.contradictions == expected
   expect (both.band, both.band_without_unknowns) == (:employee, :employee)
 }
@@ -145,16 +145,16 @@ test "the band can be higher than the whole's and the stretch's" {
 }
 
 test "dependence in the stretch begins exactly at the lawyer's share" {
-  expect ruling(verdict_on(earning_later(184_000_000)), :financial_dependence)
+  expect leaning_and_basis(verdict_on(earning_later(184_000_000)), :financial_dependence)
     == (:employment, :recent_practice)
-  expect ruling(verdict_on(earning_later(184_000_001)), :financial_dependence)
+  expect leaning_and_basis(verdict_on(earning_later(184_000_001)), :financial_dependence)
     == (:independence, :whole)
 }
 
 test "independence is stale if the invoices cover too little of the stretch" {
-  expect ruling(verdict_on(invoiced_until("2026-09-30")), :financial_dependence)
+  expect leaning_and_basis(verdict_on(invoiced_until("2026-09-30")), :financial_dependence)
     == (:independence, :whole)
-  expect ruling(verdict_on(invoiced_until("2026-09-29")), :financial_dependence)
+  expect leaning_and_basis(verdict_on(invoiced_until("2026-09-29")), :financial_dependence)
     == (:unknown, :stale_evidence)
 }
 

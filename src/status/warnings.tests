@@ -1,7 +1,7 @@
 import ./drawn { Day, DrawnFreelancer, DrawnRules, OneToEight }
 import ./model
 import ./records { Freelancer, Records, Terms, WorkLog }
-import ./samples { contract, date, demo_rules, invoice, renewed, same_answers }
+import ./samples { contract, date, demo_rules, invoice, signed_ahead, same_answers }
 import ./status { Assessment }
 
 fn assessments(freelancer: Freelancer, rules: Rules = demo_rules()) -> List<Assessment> {
@@ -15,7 +15,9 @@ fn ahead(freelancer: Freelancer, rules: Rules = demo_rules()) -> Warning? {
 
 fn warning(day: Text, band: Band) -> Warning { Warning { continuity_on: date(day), band } }
 
-fn under(take contracts: List<Contract>) -> Freelancer { Freelancer { ..renewed(), contracts } }
+fn under(take contracts: List<Contract>) -> Freelancer {
+  Freelancer { ..signed_ahead(), contracts }
+}
 
 fn open_ended(from: Text) -> Contract { Contract { id: "Open", from: date(from) } }
 
@@ -23,7 +25,7 @@ fn open_ended(from: Text) -> Contract { Contract { id: "Open", from: date(from) 
 fn this_year() -> Contract { contract("A", "2026-01-05", "2026-12-31") }
 
 test "a signed renewal brings a warning, and changes nothing else" {
-  var freelancer = renewed()
+  var freelancer = signed_ahead()
   freelancer.contracts[1].terms = each(Terms {}, Terms { fixed_hours: true, supervision: true })
   today = assessments(under([this_year()]))[0]
   expect (today.verdict.band, today.verdict.practice.engaged_days) == (:contractor, 361)
@@ -63,7 +65,7 @@ test "a contract with no end runs on, and the warning may keep today's band" {
 }
 
 test "there's no warning once continuity holds" {
-  var freelancer = renewed()
+  var freelancer = signed_ahead()
   freelancer.contracts[0].from = date("2026-01-01")
   expect assessments(freelancer)[0].verdict.band == :borderline
   expect ahead(freelancer) is none
@@ -79,7 +81,7 @@ test "an invoice's later days neither count nor shorten a break" {
 }
 
 test "the band comes from the factors as the stretch leaves them" {
-  freelancer = Freelancer { ..renewed(), answers: [same_answers("2026-03-01", false)] }
+  freelancer = Freelancer { ..signed_ahead(), answers: [same_answers("2026-03-01", false)] }
   verdict = assessments(freelancer, samples.recent_rules())[0].verdict
   expect (verdict.band, verdict.band_without_unknowns) == (:employee, :contractor)
   expect ahead(freelancer, samples.recent_rules()) == warning("2027-01-04", :employee)
@@ -117,7 +119,7 @@ test "a break that's under way is measured from the last day of any work" {
 test "with a gap of 0, a running contract goes on, but the next is another engagement" {
   strict = Rules { ..demo_rules(), renewal_gap_days: 0 }
   expect ahead(under([open_ended("2026-01-05")]), strict) == warning("2027-01-04", :borderline)
-  expect ahead(renewed(), strict) is none
+  expect ahead(signed_ahead(), strict) is none
 }
 
 test "only the latest engagement gets a warning" {
