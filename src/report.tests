@@ -1,7 +1,7 @@
 import ./status/drawn { DrawnFreelancer, DrawnRules, LastDay }
 import ./status/records { Answers, Freelancer, Invoice, Records, Terms, WorkLog }
 import ./status/rules { Rules }
-import ./status/samples { contract, date, demo_rules, erratic, invoice, work_log }
+import ./status/samples { contract, daily_logs, date, demo_rules, erratic, invoice, work_log }
 
 // Returns the rows of one section, with single spaces between their words.
 fn rows_under(title: Text, printed: Text) -> List<Text> {
@@ -107,7 +107,7 @@ fn in_words(contradiction: Contradiction) -> Text {
 }
 
 fn report_on(freelancer: Freelancer, supplied: Rules = demo_rules()) -> Text {
-  text(status.assess(Records { as_of: date("2026-12-31"), freelancers: [freelancer] }, supplied))
+  text(samples.assessments_of(freelancer, supplied))
 }
 
 fn row_for(factor: Factor, printed: Text) -> Text {
@@ -120,10 +120,7 @@ fn in_march(starts: [Str], terms: Terms = Terms {}) -> Freelancer {
     id: "F1",
     name: "An",
     contracts: [contract("A", "2026-03-01", "2026-03-31", terms)],
-    work_logs: List.filled_by(
-      starts.size,
-      at => work_log("2026-03-{(at + 2).zero_pad(2)}", starts[at], "18:00"),
-    ),
+    work_logs: daily_logs("2026-03-02", starts),
   }
 }
 

@@ -6,7 +6,7 @@ import ./findings { Basis, Leaning }
 import ./hours { Hours }
 import ./records { Answers, Freelancer, Records, Terms, WorkLog }
 import ./rules { Percent, Rules }
-import ./samples { contract, date, demo_rules, invoice, recent_rules, work_log }
+import ./samples { contract, date, demo_rules, invoice, recent_rules, work_log, verdict_of }
 import ./status
 import ./verdicts { Verdict }
 
@@ -29,12 +29,8 @@ fn under_contract(from: Text, to: Text, take work_logs: List<WorkLog>) -> Freela
   }
 }
 
-fn verdict_on(take freelancer: Freelancer, rules: Rules) -> Verdict {
-  status.assess(Records { as_of: date("2026-12-31"), freelancers: [freelancer] }, rules)[0].verdict
-}
-
 fn in_december(take logs: List<WorkLog>) -> Verdict {
-  verdict_on(under_contract("2026-12-06", "2026-12-13", logs), demo_rules())
+  verdict_of(under_contract("2026-12-06", "2026-12-13", logs))
 }
 
 fn december(day: Int, start: Text, end: Text) -> WorkLog {
@@ -115,7 +111,7 @@ fn after_free_june(later_logs: [WorkLog]) -> Verdict {
     other_income: [invoice("2026-01-01", "2026-12-31", 300_000_000)],
   }
 
-  verdict_on(freelancer, recent_rules())
+  verdict_of(freelancer, recent_rules())
 }
 
 fn basis(verdict: Verdict) -> Basis? { verdict.findings[Int(Factor.fixed_hours)].comparison?.basis }
@@ -156,7 +152,7 @@ fn stretch_hours(
   supplied.fixed_hours.min_logged_days = min_logged_days
   supplied.fixed_hours.min_percent = min_percent
   freelancer = under_contract("{Date.from_day_number(0)}", "{Date.from_day_number(8)}", logs)
-  verdict_on(freelancer, supplied).stretch?.practice.hours
+  verdict_of(freelancer, supplied).stretch?.practice.hours
 }
 
 test "a stretch has just the working days that began in it, whatever their overtime" (

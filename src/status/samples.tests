@@ -1,7 +1,9 @@
-// Values that the library's tests share.
+// Values and helpers that the tests share.
 import time { Date, TimeOfDay }
 import ./records { Answers, Contract, Dong, Freelancer, Invoice, Records, Terms, WorkLog }
 import ./rules { Rules }
+import ./status { Assessment }
+import ./verdicts { Verdict }
 
 pub const rules_json: Str = embed "../../demo/rules.json"
 pub const records_json: Str = embed "../../demo/records.json"
@@ -20,6 +22,19 @@ pub fn rules_with_recent_days(days: Str) -> Text {
 pub fn recent_rules() -> Rules { Rules.from_json(rules_with_recent_days("184")) }
 
 pub fn demo_records() -> Records { Records.from_json(records_json) }
+
+pub fn assessments_of(freelancer: Freelancer, rules: Rules = demo_rules()) -> List<Assessment> {
+  status.assess(Records { as_of: date("2026-12-31"), freelancers: [freelancer] }, rules)
+}
+
+pub fn assessment_of(freelancer: Freelancer, rules: Rules = demo_rules()) -> Assessment {
+  [only] = assessments_of(freelancer, rules) else panic("there's one engagement")
+  only
+}
+
+pub fn verdict_of(freelancer: Freelancer, rules: Rules = demo_rules()) -> Verdict {
+  assessment_of(freelancer, rules).verdict
+}
 
 pub fn date(text: Text) -> Date { Date.parse(text) else panic("that's a date") }
 

@@ -3,21 +3,17 @@ import ./findings { Leaning }
 import ./hours { Hours }
 import ./income { Income }
 import ./records { Answers, Dong, Freelancer, Terms }
-import ./samples { contract, date, drifted, for_2026, invoice, recent_rules }
+import ./samples { contract, date, drifted, for_2026, invoice, recent_rules, verdict_of }
 import ./verdicts { ContradictedTerm, Contradiction, Verdict }
 
-fn verdict_on(freelancer: Freelancer, rules: Rules = recent_rules()) -> Verdict {
-  verdicts.judge(engagements.find(freelancer, date("2026-12-31"), 30)[0], rules)
-}
-
 fn stretch_of(freelancer: Freelancer) -> Stretch {
-  verdict_on(freelancer).stretch else panic("the engagement has a stretch")
+  verdict_of(freelancer, recent_rules()).stretch else panic("the engagement has a stretch")
 }
 
 test "a stretch ends on its engagement's own last day, and needs a longer engagement" {
   half_year = Freelancer { ..for_2026(), contracts: [contract("A", "2026-07-01", "2026-12-31")] }
-  expect verdict_on(half_year).stretch is none
-  expect verdict_on(half_year) == verdict_on(half_year, samples.demo_rules())
+  expect verdict_of(half_year, recent_rules()).stretch is none
+  expect verdict_of(half_year, recent_rules()) == verdict_of(half_year)
 
   ended =
     stretch_of(Freelancer { ..for_2026(), contracts: [contract("A", "2025-01-01", "2025-12-31")] })
@@ -79,7 +75,7 @@ fn term_of(id: Text, factor: Factor, in_practice: Bool, is_recent: Bool) -> Cont
 }
 
 test "recent practice that shows employment outweighs the early years" {
-  verdict = verdict_on(drifted())
+  verdict = verdict_of(drifted(), recent_rules())
   expect leaning_and_basis(verdict, :fixed_hours) == (:employment, :recent_practice)
   expect leaning_and_basis(verdict, :financial_dependence) == (:employment, :recent_practice)
   expect leaning_and_basis(verdict, :supervision) == (:independence, :whole)
@@ -92,13 +88,13 @@ test "recent practice that shows employment outweighs the early years" {
 }
 
 test "without recent days, the whole decides" {
-  verdict = verdict_on(drifted(), samples.demo_rules())
+  verdict = verdict_of(drifted())
   expect standing(verdict) == (:contractor, 2)
   expect verdict.contradictions.is_empty() and verdict.stretch is none
 }
 
 test "noes from before the stretch are stale" {
-  verdict = verdict_on(drifted(noes_about: "2026-06-30"))
+  verdict = verdict_of(drifted(noes_about: "2026-06-30"), recent_rules())
   question = each(Factor.supervision, Factor.company_equipment, Factor.personal_service)
   expect leaning_and_basis(verdict, question) == (:unknown, :stale_evidence)
   expect standing(verdict) == (:employee, 12)
@@ -113,12 +109,12 @@ test "a stale no still contradicts an earlier contract, but not one of the stret
   ]
 
   freelancer.contracts[0].terms.supervision = true
-  only_earlier = verdict_on(freelancer)
+  only_earlier = verdict_of(freelancer, recent_rules())
   expect leaning_and_basis(only_earlier, :supervision) == (:unknown, :stale_evidence)
   expect only_earlier.contradictions == expected
 
   freelancer.contracts[1].terms.supervision = true
-  both = verdict_on(freelancer)
+  both = verdict_of(freelancer, recent_rules())
   expect leaning_and_basis(both, :supervision) == (:employment, :stale_evidence)
   expect both.contradictions == expected
   expect (both.band, both.band_without_unknowns) == (:employee, :employee)
@@ -128,7 +124,7 @@ test "a factor can be contradicted both ways, and the earlier contract comes fir
   var freelancer = drifted()
   freelancer.contracts[0].terms.fixed_hours = true
   freelancer.contracts.reverse()
-  verdict = verdict_on(freelancer)
+  verdict = verdict_of(freelancer, recent_rules())
   expect verdict.findings[Int(Factor.fixed_hours)].contradicted_contracts == ["A", "B"]
   expect verdict.contradictions == [
     term_of("A", :fixed_hours, in_practice: false, is_recent: false),
@@ -139,27 +135,27 @@ test "a factor can be contradicted both ways, and the earlier contract comes fir
 test "the band can be higher than the whole's and the stretch's" {
   var freelancer = drifted()
   freelancer.answers.push(Answers { by: "An", about: date("2026-03-01"), supervision: true })
-  verdict = verdict_on(freelancer)
+  verdict = verdict_of(freelancer, recent_rules())
   expect bands_alone(verdict) == (:contractor, :borderline)
   expect standing(verdict) == (:employee, 10)
 }
 
+fn dependence_of(freelancer: Freelancer) -> (Leaning, Basis?) {
+  leaning_and_basis(verdict_of(freelancer, recent_rules()), :financial_dependence)
+}
+
 test "dependence in the stretch begins exactly at the lawyer's share" {
-  expect leaning_and_basis(verdict_on(earning_later(184_000_000)), :financial_dependence)
-    == (:employment, :recent_practice)
-  expect leaning_and_basis(verdict_on(earning_later(184_000_001)), :financial_dependence)
-    == (:independence, :whole)
+  expect dependence_of(earning_later(184_000_000)) == (:employment, :recent_practice)
+  expect dependence_of(earning_later(184_000_001)) == (:independence, :whole)
 }
 
 test "independence is stale if the invoices cover too little of the stretch" {
-  expect leaning_and_basis(verdict_on(invoiced_until("2026-09-30")), :financial_dependence)
-    == (:independence, :whole)
-  expect leaning_and_basis(verdict_on(invoiced_until("2026-09-29")), :financial_dependence)
-    == (:unknown, :stale_evidence)
+  expect dependence_of(invoiced_until("2026-09-30")) == (:independence, :whole)
+  expect dependence_of(invoiced_until("2026-09-29")) == (:unknown, :stale_evidence)
 }
 
 test "a good recent stretch doesn't wipe out earlier employment" {
-  verdict = verdict_on(samples.improved())
+  verdict = verdict_of(samples.improved(), recent_rules())
   expect standing(verdict) == (:borderline, 7)
   expect bands_alone(verdict) == (:borderline, :contractor)
 }

@@ -1,6 +1,6 @@
 import time { Date, TimeOfDay }
 import ./records { Answers, Freelancer, Terms, WorkLog }
-import ./samples { contract, date, demo_rules, invoice }
+import ./samples { contract, date, invoice, verdict_of }
 
 // Makes up records that show each factor to be true or false, or don't show it. Both lists are in
 // the order hours, dependence, supervision, equipment, personal service.
@@ -47,10 +47,6 @@ fn freelancer_with(is_long: Bool, facts: [Bool?; 5], paper: [Bool?; 5]) -> Freel
   freelancer
 }
 
-fn verdict_on(freelancer: Freelancer) -> Verdict {
-  judge(engagements.find(freelancer, date("2026-12-31"), 30)[0], demo_rules())
-}
-
 // The demo's rules, written out by hand.
 fn model_band(is_long: Bool, holds: [Bool]) -> Band {
   var points = 2 * Int(is_long)
@@ -64,7 +60,7 @@ test "any mix of practice and paper matches a model" (
   facts: [Bool?; 5],
   paper: [Bool?; 5],
 ) {
-  verdict = verdict_on(freelancer_with(is_long, facts, paper))
+  verdict = verdict_of(freelancer_with(is_long, facts, paper))
   expect verdict.band == model_band(is_long, facts.map(fact => fact else true))
   expect verdict.band_without_unknowns
     == model_band(is_long, List.filled_by(5, at => facts[at] else paper[at] else false))
@@ -84,7 +80,7 @@ test "any mix of practice and paper matches a model" (
 }
 
 test "a perfect contract and a blank questionnaire don't make a contractor" {
-  verdict = verdict_on(freelancer_with(false, [none; 5], [false; 5]))
+  verdict = verdict_of(freelancer_with(false, [none; 5], [false; 5]))
   expect (verdict.band, verdict.band_without_unknowns) == (:employee, :contractor)
   expect verdict.tests == [
     TestResult { name: "Control", band: :employee, score: 3, out_of: 3 },
@@ -95,5 +91,5 @@ test "a perfect contract and a blank questionnaire don't make a contractor" {
 test "work after the contract's end contradicts its dates" {
   var freelancer = freelancer_with(false, [false; 5], [false; 5])
   freelancer.work_logs.push(WorkLog { date: date("2026-02-10") })
-  expect verdict_on(freelancer).contradictions == [:no_contract(UncontractedWork { days: 1 })]
+  expect verdict_of(freelancer).contradictions == [:no_contract(UncontractedWork { days: 1 })]
 }

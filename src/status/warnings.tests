@@ -1,16 +1,14 @@
 import ./drawn { Day, DrawnFreelancer, DrawnRules, OneToEight }
 import ./model
 import ./records { Freelancer, Records, Terms, WorkLog }
-import ./samples { contract, date, demo_rules, invoice, signed_ahead, same_answers }
+import ./samples {
+  assessment_of, assessments_of, contract, date, demo_rules, invoice, same_answers, signed_ahead,
+  verdict_of,
+}
 import ./status { Assessment }
 
-fn assessments(freelancer: Freelancer, rules: Rules = demo_rules()) -> List<Assessment> {
-  status.assess(Records { as_of: date("2026-12-31"), freelancers: [freelancer] }, rules)
-}
-
 fn ahead(freelancer: Freelancer, rules: Rules = demo_rules()) -> Warning? {
-  [only] = assessments(freelancer, rules) else panic("there's one engagement")
-  only.ahead
+  assessment_of(freelancer, rules).ahead
 }
 
 fn warning(day: Text, band: Band) -> Warning { Warning { continuity_on: date(day), band } }
@@ -27,10 +25,10 @@ fn this_year() -> Contract { contract("A", "2026-01-05", "2026-12-31") }
 test "a signed renewal brings a warning, and changes nothing else" {
   var freelancer = signed_ahead()
   freelancer.contracts[1].terms = each(Terms {}, Terms { fixed_hours: true, supervision: true })
-  today = assessments(under([this_year()]))[0]
+  today = assessment_of(under([this_year()]))
   expect (today.verdict.band, today.verdict.practice.engaged_days) == (:contractor, 361)
   expect today.contracts == ["A"] and today.ahead is none
-  expect assessments(freelancer)
+  expect assessments_of(freelancer)
     == [Assessment { ..today, ahead: warning("2027-01-04", :borderline) }]
 }
 
@@ -59,7 +57,7 @@ test "several renewals add up, in whichever order they're listed" {
 }
 
 test "a contract with no end runs on, and the warning may keep today's band" {
-  today = assessments(Freelancer { id: "F1", name: "An", contracts: [open_ended("2026-10-01")] })[0]
+  today = assessment_of(Freelancer { id: "F1", name: "An", contracts: [open_ended("2026-10-01")] })
   expect (today.verdict.band, today.verdict.band_without_unknowns) == (:employee, :contractor)
   expect today.ahead == warning("2027-09-30", :employee)
 }
@@ -67,7 +65,7 @@ test "a contract with no end runs on, and the warning may keep today's band" {
 test "there's no warning once continuity holds" {
   var freelancer = signed_ahead()
   freelancer.contracts[0].from = date("2026-01-01")
-  expect assessments(freelancer)[0].verdict.band == :borderline
+  expect verdict_of(freelancer).band == :borderline
   expect ahead(freelancer) is none
 }
 
@@ -82,7 +80,7 @@ test "an invoice's later days neither count nor shorten a break" {
 
 test "the band comes from the factors as the stretch leaves them" {
   freelancer = Freelancer { ..signed_ahead(), answers: [same_answers("2026-03-01", false)] }
-  verdict = assessments(freelancer, samples.recent_rules())[0].verdict
+  verdict = verdict_of(freelancer, samples.recent_rules())
   expect (verdict.band, verdict.band_without_unknowns) == (:employee, :contractor)
   expect ahead(freelancer, samples.recent_rules()) == warning("2027-01-04", :employee)
 }
@@ -123,7 +121,8 @@ test "with a gap of 0, a running contract goes on, but the next is another engag
 }
 
 test "only the latest engagement gets a warning" {
-  found = assessments(under([open_ended("2026-10-01"), contract("A", "2025-01-05", "2025-12-31")]))
+  found =
+    assessments_of(under([open_ended("2026-10-01"), contract("A", "2025-01-05", "2025-12-31")]))
   expect found.map(one => one.ahead) == [none, warning("2027-09-30", :borderline)]
 }
 
