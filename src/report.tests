@@ -1,7 +1,7 @@
 import ./status/drawn { DrawnFreelancer, DrawnRules, LastDay }
-import ./status/records { Answers, Freelancer, Invoice, Records, Terms, WorkLog }
+import ./status/records { Freelancer, Terms }
 import ./status/rules { Rules }
-import ./status/samples { contract, daily_logs, date, demo_rules, erratic, invoice, work_log }
+import ./status/samples { demo_rules, erratic, invoice }
 
 // Returns the rows of one section, with single spaces between their words.
 fn rows_under(title: Text, printed: Text) -> List<Text> {
@@ -114,154 +114,44 @@ fn row_for(factor: Factor, printed: Text) -> Text {
   rows_under("Factors", printed)[Int(factor)].trim_prefix("{label(factor)} ")
 }
 
-// The logs are of 2 March and the days after it, and end at 18:00.
-fn in_march(starts: [Str], terms: Terms = Terms {}) -> Freelancer {
-  Freelancer {
-    id: "F1",
-    name: "An",
-    contracts: [contract("A", "2026-03-01", "2026-03-31", terms)],
-    work_logs: daily_logs("2026-03-02", starts),
-  }
-}
-
-test "overtime and a Saturday morning don't make the hours free" {
-  var freelancer = in_march(["09:00"; 6], Terms { fixed_hours: false })
-  freelancer.work_logs[1] = work_log("2026-03-03", "09:00", "20:00")
-  freelancer.work_logs[3] = work_log("2026-03-05", "09:00", "20:00")
-  freelancer.work_logs[5] = work_log("2026-03-07", "09:00", "12:00")
-  freelancer.answers.push(Answers {
-    by: "Lead",
-    about: date("2026-03-31"),
-    supervision: true,
-    company_equipment: false,
-    personal_service: true,
-  })
-
-  printed = report_on(freelancer)
-  expect row_for(:fixed_hours, printed) == "employment 6 of 6 days started at about the same time"
-  expect rows_under("Contradictions", printed) == ["fixed hours no in A, but yes in practice"]
-  expect printed.lines()[1] == "  Band: EMPLOYEE"
-  expect rows_under("Tests", printed)[1] == "Overall picture employee 9 of 12"
-}
-
-test "starts agree if they're within the tolerance of one time" {
-  expect row_for(:fixed_hours, report_on(in_march(["08:30", "09:30", "09:00", "09:00", "14:00"])))
-    == "employment 4 of 5 days started at about the same time"
-  expect row_for(:fixed_hours, report_on(in_march(["08:30", "09:31", "09:00", "09:00", "14:00"])))
-    == "independence 3 of 5 days started at about the same time"
-}
-
-// Five starts, and then logs with no times from 7 March.
-fn partly_timed(starts: [Str; 5], until: Text, terms: Terms = Terms {}) -> Freelancer {
-  var freelancer = in_march(starts, terms)
-  for day in date("2026-03-07").through(date(until)) {
-    freelancer.work_logs.push(WorkLog { date: day })
-  }
-
-  freelancer
-}
-
-test "erratic days show free hours only if half of the logged dates have times" {
-  half = report_on(partly_timed(erratic, "2026-03-11"))
-  expect row_for(:fixed_hours, half) == "independence 1 of 5 days started at about the same time"
-  expect half.lines()[1].starts_with("  Band: BORDERLINE")
-
-  less = report_on(partly_timed(erratic, "2026-03-12"))
-  expect row_for(:fixed_hours, less) == "unknown times on 5 of 11 logged dates, too few to tell"
-  expect less.lines()[1].starts_with("  Band: EMPLOYEE for now")
-}
-
-test "a date counts once however many logs it has, and equal times count as none" {
-  var freelancer = partly_timed(erratic, "2026-03-11")
-  freelancer.work_logs.append(copy freelancer.work_logs)
-  freelancer.work_logs.push(WorkLog { date: date("2026-03-02") })
-  freelancer.work_logs.push(work_log("2026-03-12", "09:00:00", "09:00:30"))
-  expect row_for(:fixed_hours, report_on(freelancer))
-    == "unknown times on 5 of 11 logged dates, too few to tell"
-}
-
-test "thin evidence of fixed hours stands" {
-  expect row_for(:fixed_hours, report_on(partly_timed(["09:00"; 5], "2026-03-12")))
-    == "employment 5 of 5 days started at about the same time"
-}
-
-test "thin evidence contradicts no term" {
-  printed = report_on(partly_timed(erratic, "2026-03-12", Terms { fixed_hours: true }))
-  expect row_for(:fixed_hours, printed)
-    == "employment by contract; times on 5 of 11 logged dates, too few to tell"
+test "hours that cover too little give both counts, and say if a contract admits them" {
+  (terms, row) = each(
+    (Terms {}, "unknown times on 5 of 11 logged dates, too few to tell"),
+    (
+      Terms { fixed_hours: true },
+      "employment by contract; times on 5 of 11 logged dates, too few to tell",
+    ),
+  )
+  printed = report_on(samples.partly_timed(erratic, "2026-03-12", terms))
+  expect row_for(:fixed_hours, printed) == row
   expect printed.contains("  Contradictions: none\n")
 }
 
-test "the lawyer sets how much the evidence has to cover" {
-  (percent, expected) = each(("45", "independence "), ("46", "unknown "))
-  supplied = Rules.from_json(samples.rules_with_coverage(percent))
-  printed = report_on(partly_timed(erratic, "2026-03-12"), supplied)
-  expect row_for(:fixed_hours, printed).starts_with(expected)
+test "dependence gives the company's share rounded down, or the days that fall short" {
+  (last_day, dong, row) = each(
+    ("2026-07-02", 100_000_000, "independence 21% of 466,000,000 dong came from the company"),
+    ("2026-01-01", 6_000_000, "employment 75% of 8,000,000 dong came from the company"),
+    (
+      "2026-07-01",
+      100_000_000,
+      "unknown more than 0 dong invoiced for 182 of 365 days, too few to tell",
+    ),
+    (
+      "2026-01-01",
+      1_000_000,
+      "unknown more than 0 dong invoiced for 1 of 365 days, too few to tell",
+    ),
+    ("2026-12-31", 0, "unknown more than 0 dong invoiced for 0 of 365 days, too few to tell"),
+  )
+  printed = report_on(samples.with_other_clients([invoice("2026-01-01", last_day, dong)]))
+  expect row_for(:financial_dependence, printed) == row
 }
 
-fn dependence_with(take invoices: List<Invoice>) -> Text {
-  freelancer = Freelancer {
-    id: "F1",
-    name: "An",
-    contracts: [contract("A", "2026-01-01", "2026-12-31")],
-    invoices,
-    other_income: [invoice("2026-01-01", "2026-12-31", 730_000_000)],
-  }
-
-  row_for(:financial_dependence, report_on(freelancer))
-}
-
-test "invoices show independence only if they cover half of the days" {
-  expect dependence_with([invoice("2026-01-01", "2026-07-02", 100_000_000)])
-    == "independence 21% of 466,000,000 dong came from the company"
-  expect dependence_with([invoice("2026-01-01", "2026-07-01", 100_000_000)])
-    == "unknown more than 0 dong invoiced for 182 of 365 days, too few to tell"
-}
-
-test "one day, an invoice of 0 dong or the same months twice don't clear a year" {
-  spring = invoice("2026-01-01", "2026-04-30", 10_000_000)
-  expect dependence_with([invoice("2026-01-01", "2026-01-01", 1_000_000)])
-    == "unknown more than 0 dong invoiced for 1 of 365 days, too few to tell"
-  expect dependence_with([invoice("2026-01-01", "2026-12-31", 0)])
-    == "unknown more than 0 dong invoiced for 0 of 365 days, too few to tell"
-  expect dependence_with([spring, spring])
-    == "unknown more than 0 dong invoiced for 120 of 365 days, too few to tell"
-}
-
-test "thin evidence of dependence stands" {
-  expect dependence_with([invoice("2026-01-01", "2026-01-01", 6_000_000)])
-    == "employment 75% of 8,000,000 dong came from the company"
-}
-
-// B is the renewal for 2026, and admits supervision.
-fn report_with_a_no(about: Text, first_terms: Terms = Terms {}) -> Text {
-  report_on(Freelancer {
-    id: "F1",
-    name: "An",
-    contracts: [
-      contract("A", "2024-01-01", "2025-12-31", first_terms),
-      contract("B", "2026-01-01", "2026-12-31", Terms { supervision: true }),
-    ],
-    answers: [Answers { by: "Lead", about: date(about), supervision: false }],
-  })
-}
-
-test "an old no doesn't cancel a later admission" {
-  printed = report_with_a_no(each("2024-06-01", "2025-12-31"))
-  expect row_for(:supervision, printed)
+test "a no that's set aside is shown with the start of the contract" {
+  expect row_for(:supervision, report_on(samples.denying_supervision("2025-12-31")))
     == "employment by contract; no from Lead, about the time before the contract of 2026-01-01"
-  expect printed.contains("  Contradictions: none\n")
-  expect rows_under("Tests", printed)[1] == "Overall picture employee 12 of 12"
-}
-
-test "a no about the first admission's start, or a later day, counts for the whole engagement" {
-  on_the_day = report_with_a_no("2026-01-01")
-  expect row_for(:supervision, on_the_day) == "independence no from Lead"
-  expect rows_under("Contradictions", on_the_day) == ["supervision yes in B, but no in practice"]
-
-  both_admit = report_with_a_no("2024-06-01", Terms { supervision: true })
-  expect row_for(:supervision, both_admit) == "independence no from Lead"
-  expect rows_under("Contradictions", both_admit) == ["supervision yes in A, B, but no in practice"]
+  expect row_for(:supervision, report_on(samples.denying_supervision("2026-01-01")))
+    == "independence no from Lead"
 }
 
 test "each factor but continuity shows both the whole's evidence and the stretch's" {

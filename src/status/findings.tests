@@ -1,5 +1,8 @@
 import ./records { Freelancer, Terms }
-import ./samples { contract, date, demo_rules }
+import ./samples {
+  contract, date, demo_rules, denying_supervision, leaning_and_contradicted, verdict_of,
+}
+import ./verdicts { ContradictedTerm }
 
 fn signed(id: Text, supervision: Bool?) -> Contract {
   contract(id, "2026-01-01", "2026-12-31", Terms { supervision })
@@ -65,6 +68,31 @@ test "one yes outweighs any number of noes, and a blank is neither" {
   expect practice.shows(:supervision, demo_rules()) == true
   expect practice.shows(:company_equipment, demo_rules()) == false
   expect practice.shows(:personal_service, demo_rules()) is none
+}
+
+test "an old no doesn't cancel a later admission" {
+  verdict = verdict_of(denying_supervision(each("2024-06-01", "2025-12-31")))
+  expect leaning_and_contradicted(verdict, :supervision) == (:employment, [])
+  expect verdict.practice.supervision
+    == Replies { yes: [], no: ["Lead"], before_contract: date("2026-01-01") }
+  expect verdict.contradictions.is_empty()
+  expect (verdict.tests[1].band, verdict.tests[1].score) == (:employee, 12)
+}
+
+test "a no about the first admission's start, or a later day, counts for the whole engagement" {
+  on_the_day = verdict_of(denying_supervision("2026-01-01"))
+  expect leaning_and_contradicted(on_the_day, :supervision) == (:independence, ["B"])
+  expect on_the_day.contradictions
+    == [:term(ContradictedTerm { factor: :supervision, contracts: ["B"], in_practice: false })]
+
+  both_admit = verdict_of(denying_supervision("2024-06-01", Terms { supervision: true }))
+  expect leaning_and_contradicted(both_admit, :supervision) == (:independence, ["A", "B"])
+  expect both_admit.contradictions
+    == [:term(ContradictedTerm { factor: :supervision, contracts: ["A", "B"], in_practice: false })]
+
+  for verdict in [on_the_day, both_admit] {
+    expect verdict.practice.supervision == Replies { yes: [], no: ["Lead"] }
+  }
 }
 
 test "each question goes by its own first admission, in whatever order the contracts are listed" {

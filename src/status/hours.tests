@@ -1,8 +1,10 @@
 import time { Date }
 import ./drawn { HalfHour, Lateness, MorningWeek, worked }
 import ./model
+import ./records { Answers, Terms }
 import ./rules { Percent }
-import ./samples { date, work_log }
+import ./samples { date, in_march, leaning_and_contradicted, verdict_of, work_log }
+import ./verdicts { ContradictedTerm }
 
 const usual = FixedHoursRule { min_logged_days: 2, tolerance_minutes: 30, min_percent: 80 }
 
@@ -28,6 +30,38 @@ test "the tolerance reaches both ways from the schedule" {
   expect measure([early, work_log("2026-03-03", "09:30", "18:30")], usual).regular_days == 2
   expect measure([early, work_log("2026-03-03", "09:31", "18:30")], usual).regular_days == 1
   expect measure([early, work_log("2026-03-03", "09:30", "18:31")], usual).regular_days == 2
+}
+
+test "starts agree if they're within the tolerance of one time" {
+  agreeing = verdict_of(in_march(["08:30", "09:30", "09:00", "09:00", "14:00"]))
+  expect agreeing.practice.hours == Hours { logged_days: 5, regular_days: 4 }
+  expect leaning_and_contradicted(agreeing, :fixed_hours) == (:employment, [])
+
+  apart = verdict_of(in_march(["08:30", "09:31", "09:00", "09:00", "14:00"]))
+  expect apart.practice.hours == Hours { logged_days: 5, regular_days: 3 }
+  expect leaning_and_contradicted(apart, :fixed_hours) == (:independence, [])
+}
+
+test "overtime and a Saturday morning don't make the hours free" {
+  var freelancer = in_march(["09:00"; 6], Terms { fixed_hours: false })
+  freelancer.work_logs[1] = work_log("2026-03-03", "09:00", "20:00")
+  freelancer.work_logs[3] = work_log("2026-03-05", "09:00", "20:00")
+  freelancer.work_logs[5] = work_log("2026-03-07", "09:00", "12:00")
+  freelancer.answers.push(Answers {
+    by: "Lead",
+    about: date("2026-03-31"),
+    supervision: true,
+    company_equipment: false,
+    personal_service: true,
+  })
+
+  verdict = verdict_of(freelancer)
+  expect verdict.practice.hours == Hours { logged_days: 6, regular_days: 6 }
+  expect leaning_and_contradicted(verdict, :fixed_hours) == (:employment, ["A"])
+  expect verdict.contradictions
+    == [:term(ContradictedTerm { factor: :fixed_hours, contracts: ["A"], in_practice: true })]
+  expect (verdict.band, verdict.band_without_unknowns) == (:employee, :employee)
+  expect (verdict.tests[1].band, verdict.tests[1].score) == (:employee, 9)
 }
 
 test "a tolerance of half a day fits every start, and counts each once" {

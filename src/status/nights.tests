@@ -2,11 +2,13 @@
 import time { Date }
 import ./drawn { HalfHour, MorningWeek, OneToEight, OneToFour, worked }
 import ./factors { Factor }
-import ./findings { Basis, Leaning }
+import ./findings { Basis }
 import ./hours { Hours }
 import ./records { Answers, Freelancer, Records, Terms, WorkLog }
 import ./rules { Percent, Rules }
-import ./samples { contract, date, demo_rules, invoice, recent_rules, work_log, verdict_of }
+import ./samples {
+  contract, date, demo_rules, invoice, leaning_and_contradicted, recent_rules, work_log, verdict_of,
+}
 import ./status
 import ./verdicts { Verdict }
 
@@ -41,12 +43,6 @@ const weekdays = [7, 8, 9, 10, 11]
 
 fn office_week() -> List<WorkLog> { weekdays.map(day => december(day, "08:00", "17:00")) }
 
-// Returns where fixed hours points, and the contracts that it contradicts.
-fn leaning_and_contradicted(verdict: Verdict) -> (Leaning, List<Text>) {
-  finding = verdict.findings[Int(Factor.fixed_hours)]
-  (finding.points_to, finding.contradicted_contracts)
-}
-
 test "overnight overtime isn't freedom, in one row or in two" {
   whole = [7, 9].map(day => december(day, "22:00", "05:00"))
   cut = [7, 9].flat_map(day => [
@@ -55,7 +51,7 @@ test "overnight overtime isn't freedom, in one row or in two" {
   ])
   verdict = in_december(office_week() + each(whole, cut))
   expect verdict.practice.hours == Hours { logged_days: 5, regular_days: 5 }
-  expect leaning_and_contradicted(verdict) == (:employment, ["A"])
+  expect leaning_and_contradicted(verdict, :fixed_hours) == (:employment, ["A"])
   expect verdict.band == :employee
 }
 
@@ -69,7 +65,7 @@ test "free evenings aren't fixed hours, in one row or in two" {
 
   verdict = in_december(each(whole, cut))
   expect verdict.practice.hours == Hours { logged_days: 5, regular_days: 1 }
-  expect leaning_and_contradicted(verdict) == (:independence, [])
+  expect leaning_and_contradicted(verdict, :fixed_hours) == (:independence, [])
   expect verdict.contradictions.is_empty()
   expect (verdict.band, verdict.band_without_unknowns) == (:borderline, :contractor)
 }
@@ -79,7 +75,7 @@ test "an hour after midnight isn't freedom, even after a Sunday evening's work" 
   logs[0] = december(7, "08:00", each("17:00", "17:01"))
   verdict = in_december(logs)
   expect verdict.practice.hours == Hours { logged_days: 6, regular_days: 5 }
-  expect leaning_and_contradicted(verdict) == (:employment, ["A"])
+  expect leaning_and_contradicted(verdict, :fixed_hours) == (:employment, ["A"])
   expect verdict.band == :employee
 }
 
@@ -87,7 +83,7 @@ test "an early worker's evenings aren't freedom" {
   mornings = weekdays.map(day => december(day, "03:00", "07:00"))
   verdict = in_december(mornings + [december(7, "19:30", "20:30"), december(9, "21:00", "22:00")])
   expect verdict.practice.hours == Hours { logged_days: 5, regular_days: 5 }
-  expect leaning_and_contradicted(verdict) == (:employment, ["A"])
+  expect leaning_and_contradicted(verdict, :fixed_hours) == (:employment, ["A"])
 }
 
 test "free mornings aren't fixed hours, however regular the afternoons are" {
@@ -98,7 +94,7 @@ test "free mornings aren't fixed hours, however regular the afternoons are" {
   ]))
 
   expect verdict.practice.hours == Hours { logged_days: 5, regular_days: 1 }
-  expect leaning_and_contradicted(verdict) == (:independence, [])
+  expect leaning_and_contradicted(verdict, :fixed_hours) == (:independence, [])
 }
 
 // They kept free hours in June, and the stretch begins on 1 July.
@@ -123,7 +119,7 @@ test "overtime on the night before the stretch doesn't hide a drift" {
   overtime = work_log(each("2026-07-01", "2026-07-02"), "00:30", "01:30")
   verdict = after_free_june(office + [work_log("2026-07-07", "13:00", "17:00"), overtime])
   expect verdict.stretch?.practice.hours == Hours { logged_days: 5, regular_days: 4 }
-  expect leaning_and_contradicted(verdict) == (:employment, ["A"])
+  expect leaning_and_contradicted(verdict, :fixed_hours) == (:employment, ["A"])
   expect basis(verdict) == :recent_practice
   expect verdict.band == :employee and verdict.has_drifted()
 }
@@ -135,7 +131,7 @@ test "the evening before the stretch doesn't make four working days pass for fiv
     List.filled_by(4, at => work_log("2026-07-0{2 + at}", "{10 + 2 * at}:00", "{11 + 2 * at}:00"))
   verdict = after_free_june(july + each(whole, cut))
   expect verdict.stretch?.practice.hours == Hours { logged_days: 4, regular_days: 1 }
-  expect leaning_and_contradicted(verdict) == (:unknown, [])
+  expect leaning_and_contradicted(verdict, :fixed_hours) == (:unknown, [])
   expect basis(verdict) == :stale_evidence
   expect (verdict.band, verdict.band_without_unknowns) == (:employee, :borderline)
   expect verdict.has_drifted()

@@ -1,5 +1,7 @@
 // Values and helpers that the tests share.
 import time { Date, TimeOfDay }
+import ./factors { Factor }
+import ./findings { Leaning }
 import ./records { Answers, Contract, Dong, Freelancer, Invoice, Records, Terms, WorkLog }
 import ./rules { Rules }
 import ./status { Assessment }
@@ -34,6 +36,11 @@ pub fn assessment_of(freelancer: Freelancer, rules: Rules = demo_rules()) -> Ass
 
 pub fn verdict_of(freelancer: Freelancer, rules: Rules = demo_rules()) -> Verdict {
   assessment_of(freelancer, rules).verdict
+}
+
+pub fn leaning_and_contradicted(verdict: Verdict, factor: Factor) -> (Leaning, List<Text>) {
+  finding = verdict.findings[Int(factor)]
+  (finding.points_to, finding.contradicted_contracts)
 }
 
 pub fn date(text: Text) -> Date { Date.parse(text) else panic("that's a date") }
@@ -72,6 +79,48 @@ pub fn same_answers(about: Text, is_yes: Bool) -> Answers {
 
 pub fn for_2026() -> Freelancer {
   Freelancer { id: "F1", name: "An", contracts: [contract("A", "2026-01-01", "2026-12-31")] }
+}
+
+// Their contract is for March 2026, and their logs begin on the 2nd.
+pub fn in_march(starts: [Str], terms: Terms = Terms {}) -> Freelancer {
+  Freelancer {
+    id: "F1",
+    name: "An",
+    contracts: [contract("A", "2026-03-01", "2026-03-31", terms)],
+    work_logs: daily_logs("2026-03-02", starts),
+  }
+}
+
+// They have five starts in March, and then logs with no times from the 7th.
+pub fn partly_timed(starts: [Str; 5], until: Text, terms: Terms = Terms {}) -> Freelancer {
+  var freelancer = in_march(starts, terms)
+  for day in date("2026-03-07").through(date(until)) {
+    freelancer.work_logs.push(WorkLog { date: day })
+  }
+
+  freelancer
+}
+
+// Other clients paid them 2,000,000 dong for each day of 2026.
+pub fn with_other_clients(take invoices: List<Invoice>) -> Freelancer {
+  Freelancer {
+    ..for_2026(),
+    invoices,
+    other_income: [invoice("2026-01-01", "2026-12-31", 730_000_000)],
+  }
+}
+
+// B is the renewal for 2026, and admits supervision. The only answer denies it.
+pub fn denying_supervision(about: Text, first_terms: Terms = Terms {}) -> Freelancer {
+  Freelancer {
+    id: "F1",
+    name: "An",
+    contracts: [
+      contract("A", "2024-01-01", "2025-12-31", first_terms),
+      contract("B", "2026-01-01", "2026-12-31", Terms { supervision: true }),
+    ],
+    answers: [Answers { by: "Lead", about: date(about), supervision: false }],
+  }
 }
 
 // Under A they kept free hours and had other clients. Under B, from July 2026, they did neither.

@@ -45,11 +45,7 @@ test "an invoice that crosses the stretch's edge is spread over its days" {
 }
 
 fn invoiced_until(last_day: Text) -> Freelancer {
-  Freelancer {
-    ..for_2026(),
-    invoices: [invoice("2026-01-01", last_day, 100_000_000)],
-    other_income: [invoice("2026-01-01", "2026-12-31", 730_000_000)],
-  }
+  samples.with_other_clients([invoice("2026-01-01", last_day, 100_000_000)])
 }
 
 test "a stretch's coverage is out of its own days" {
