@@ -11,6 +11,7 @@ pub type Day = Int where 0 <= it <= 20
 pub type LastDay = Int where 15 <= it <= 25
 pub type Few = Int where 0 <= it <= 4
 pub type OneToFour = Int where 1 <= it <= 4
+pub type OneToSix = Int where 1 <= it <= 6
 pub type OneToEight = Int where 1 <= it <= 8
 
 // Day 12 is a new year's day.

@@ -1,17 +1,18 @@
+// The cases of work around midnight are in nights.tests.
 import time { Date }
-import ./drawn { HalfHour, Lateness, MorningWeek, worked }
+import ./drawn { Lateness, OneToSix, worked }
 import ./model
 import ./records { Answers, Terms }
 import ./rules { Percent }
-import ./samples { date, in_march, leaning_and_contradicted, verdict_of, work_log }
+import ./samples {
+  date, december, in_december, in_march, leaning_and_contradicted, usual_rule, verdict_of, work_log,
+}
 import ./verdicts { ContradictedTerm }
 
-const usual = FixedHoursRule { min_logged_days: 2, tolerance_minutes: 30, min_percent: 80 }
-
-expect Hours { logged_days: 10, regular_days: 8 }.are_fixed(usual) == true
-expect Hours { logged_days: 1000, regular_days: 799 }.are_fixed(usual) == false
-expect Hours { logged_days: 2, regular_days: 1 }.are_fixed(usual) == false
-expect Hours { logged_days: 1, regular_days: 1 }.are_fixed(usual) is none
+expect Hours { logged_days: 10, regular_days: 8 }.are_fixed(usual_rule) == true
+expect Hours { logged_days: 1000, regular_days: 799 }.are_fixed(usual_rule) == false
+expect Hours { logged_days: 2, regular_days: 1 }.are_fixed(usual_rule) == false
+expect Hours { logged_days: 1, regular_days: 1 }.are_fixed(usual_rule) is none
 
 test "a lunch break or a repeated entry is still one day, and a log with no times is none" {
   logs = [
@@ -22,14 +23,14 @@ test "a lunch break or a repeated entry is still one day, and a log with no time
     WorkLog { date: date("2026-03-04") },
   ]
 
-  expect measure(logs, usual) == Hours { logged_days: 2, regular_days: 2 }
+  expect measure(logs, usual_rule) == Hours { logged_days: 2, regular_days: 2 }
 }
 
 test "the tolerance reaches both ways from the schedule" {
   early = work_log("2026-03-02", "08:30", "17:30")
-  expect measure([early, work_log("2026-03-03", "09:30", "18:30")], usual).regular_days == 2
-  expect measure([early, work_log("2026-03-03", "09:31", "18:30")], usual).regular_days == 1
-  expect measure([early, work_log("2026-03-03", "09:30", "18:31")], usual).regular_days == 2
+  expect measure([early, work_log("2026-03-03", "09:30", "18:30")], usual_rule).regular_days == 2
+  expect measure([early, work_log("2026-03-03", "09:31", "18:30")], usual_rule).regular_days == 1
+  expect measure([early, work_log("2026-03-03", "09:30", "18:31")], usual_rule).regular_days == 2
 }
 
 test "starts agree if they're within the tolerance of one time" {
@@ -71,85 +72,24 @@ test "a tolerance of half a day fits every start, and counts each once" {
     work_log("2026-03-06", "16:00", "20:00"),
   ]
 
-  rule = FixedHoursRule { ..usual, tolerance_minutes: each(720, 100_000) }
+  rule = FixedHoursRule { ..usual_rule, tolerance_minutes: each(720, 100_000) }
   expect measure(logs, rule) == Hours { logged_days: 3, regular_days: 3 }
-}
-
-test "a night shift is regular whether it ends, starts or pauses around midnight" {
-  ends = [work_log("2026-03-02", "16:00", "23:55"), work_log("2026-03-03", "16:00", "00:05")]
-  starts = [work_log("2026-03-02", "00:05", "08:00"), work_log("2026-03-02", "23:55", "08:00")]
-  pauses = [
-    work_log("2026-03-02", "22:00", "02:00"),
-    work_log("2026-03-03", "03:00", "06:00"),
-    work_log("2026-03-03", "22:00", "02:00"),
-    work_log("2026-03-04", "03:00", "06:00"),
-  ]
-
-  two_nights = Hours { logged_days: 2, regular_days: 2 }
-  expect measure(ends, usual) == two_nights
-  expect measure(starts, usual) == two_nights
-  expect measure(pauses, usual) == two_nights
-}
-
-test "too few regular nights show nothing, though they touch enough dates" {
-  nights = [
-    work_log("2026-03-02", "22:00", "02:00"),
-    work_log("2026-03-03", "03:00", "06:00"),
-    work_log("2026-03-03", "22:00", "02:00"),
-    work_log("2026-03-04", "03:00", "06:00"),
-  ]
-
-  rule = FixedHoursRule { ..usual, min_logged_days: 3 }
-  expect measure(nights, rule) == Hours { logged_days: 2, regular_days: 2 }
-  expect measure(nights, rule).are_fixed(rule) is none
-}
-
-test "too few nights show nothing, even if one of them ran late" {
-  nights = [
-    work_log("2026-03-02", "22:00", "02:00"),
-    work_log("2026-03-03", "03:00", "06:00"),
-    work_log("2026-03-05", "22:00", "02:00"),
-    work_log("2026-03-06", "03:00", "08:00"),
-  ]
-
-  rule = FixedHoursRule { ..usual, min_logged_days: 3 }
-  expect measure(nights, rule).are_fixed(rule) is none
-}
-
-test "a working day may run past both noon and midnight" {
-  logs = [
-    work_log("2026-03-02", "11:00", "15:00"),
-    work_log("2026-03-02", "16:00", "20:00"),
-    work_log("2026-03-03", "00:30", "02:00"),
-    work_log("2026-03-03", "11:00", "15:00"),
-    work_log("2026-03-03", "16:00", "20:00"),
-    work_log("2026-03-04", "00:30", "02:00"),
-  ]
-
-  expect measure(logs, usual) == Hours { logged_days: 2, regular_days: 2 }
-}
-
-test "overtime is over by 05:00, and within 23 hours of the day's start" {
-  (start, end, days) =
-    each(("08:00", "05:00", 1), ("08:00", "05:01", 2), ("04:00", "03:00", 1), ("04:00", "03:01", 2))
-  logs = [work_log("2026-03-02", start, "12:00"), work_log("2026-03-03", "02:00", end)]
-  expect measure(logs, usual).logged_days == days
-}
-
-test "a night that runs into the next day's work with no pause is one shift with it" {
-  logs = [work_log("2026-03-02", "22:00", "08:00"), work_log("2026-03-03", "08:00", "21:00")]
-  expect measure(logs, usual).logged_days == 1
-}
-
-test "an early worker's next morning isn't overtime, even if it's over by 05:00" {
-  mornings = ["2026-03-02", "2026-03-03", "2026-03-04"].map(day => work_log(day, "02:00", "04:00"))
-  expect measure(mornings + [work_log("2026-03-03", "19:30", "20:30")], usual)
-    == Hours { logged_days: 3, regular_days: 3 }
 }
 
 test "a day isn't counted twice for having a lunch break" {
   logs = [work_log("2026-03-02", "09:00", "12:00"), work_log("2026-03-02", "13:00", "18:00")]
-  expect measure(logs, FixedHoursRule { ..usual, min_percent: 50 }).logged_days == 1
+  expect measure(logs, FixedHoursRule { ..usual_rule, min_percent: 50 }).logged_days == 1
+}
+
+test "free mornings aren't fixed hours, however regular the afternoons are" {
+  mornings = [(7, "06:00"), (8, "07:15"), (9, "08:30"), (10, "09:45"), (11, "11:00")]
+  verdict = in_december(mornings.flat_map(((day, start)) => [
+    december(day, start, "12:00"),
+    december(day, "13:30", "17:00"),
+  ]))
+
+  expect verdict.practice.hours == Hours { logged_days: 5, regular_days: 1 }
+  expect leaning_and_contradicted(verdict, :fixed_hours) == (:independence, [])
 }
 
 test "an afternoon and the next morning are two days" {
@@ -161,7 +101,7 @@ test "an afternoon and the next morning are two days" {
     work_log("2026-03-08", "11:00", "20:00"),
   ]
 
-  expect measure(logs, FixedHoursRule { ..usual, min_percent: 75 })
+  expect measure(logs, FixedHoursRule { ..usual_rule, min_percent: 75 })
     == Hours { logged_days: 5, regular_days: 3 }
 }
 
@@ -170,7 +110,7 @@ test "a split shift is regular even if its pause is as long as a rest" {
     work_log(day, "07:00", "09:00"),
     work_log(day, "21:00", "23:00"),
   ])
-  expect measure(logs, usual) == Hours { logged_days: 2, regular_days: 2 }
+  expect measure(logs, usual_rule) == Hours { logged_days: 2, regular_days: 2 }
 }
 
 test "a day off that a timesheet gives as 00:00 to 00:00 doesn't show free hours" {
@@ -180,19 +120,18 @@ test "a day off that a timesheet gives as 00:00 to 00:00 doesn't show free hours
     work_log("2026-03-07", "00:00", "00:00"),
   ]
 
-  expect measure(logs, usual) == Hours { logged_days: 2, regular_days: 2 }
+  expect measure(logs, usual_rule) == Hours { logged_days: 2, regular_days: 2 }
 }
 
 type ClockHour = Int where 0 <= it < 24
-type Several = Int where 1 <= it <= 6
 
 test "the same two shifts on every working day never show free hours" (
   is_worked: [Bool; 7],
   start: ClockHour,
-  before: Several,
-  pause: Several,
-  after: Several,
-  min_logged_days: Several,
+  before: OneToSix,
+  pause: OneToSix,
+  after: OneToSix,
+  min_logged_days: OneToSix,
   min_percent: Percent,
 ) {
   var logs = List<WorkLog>()
@@ -250,26 +189,6 @@ test "days that start together are fixed, whenever they end" (
   expect measure(logs, rule) == Hours { logged_days: logs.size, regular_days: logs.size }
 }
 
-test "overtime that's over by 05:00 adds no working day, and moves no start" (
-  week: MorningWeek,
-  min_logged_days: Several,
-  min_percent: Percent,
-) {
-  days = week.days.count(day => day is not none)
-  rule = FixedHoursRule { min_logged_days, tolerance_minutes: 30, min_percent }
-  expect measure(week.logs(), rule) == Hours { logged_days: days, regular_days: days }
-}
-
-test "an evening's work on the day before is at most one odd day, whatever overtime follows" (
-  week: MorningWeek,
-  evening: (Several, Several),
-) {
-  (from, to) = (60 * (17 + evening.0), 60 * (17 + evening.0 + evening.1))
-  days = week.days.count(day => day is not none)
-  rule = FixedHoursRule { ..usual, min_percent: max(1, 100 * days / (days + 1)) }
-  expect measure([worked(from, to)] + week.logs(), rule).are_fixed(rule) != false
-}
-
 type HourOfWork = Int where 0 <= it < 12
 
 test "however erratic they are, too few working days show nothing" (
@@ -285,7 +204,7 @@ test "however erratic they are, too few working days show nothing" (
   }
 
   min_logged_days = days.count(day => not day.1.is_empty()) + 1
-  rule = FixedHoursRule { ..usual, min_logged_days, min_percent }
+  rule = FixedHoursRule { ..usual_rule, min_logged_days, min_percent }
   expect measure(logs, rule).are_fixed(rule) is none
 }
 
@@ -294,35 +213,13 @@ test "logs with no hours in them make no difference to the working days" (
   blanks: List<(Date, TimeOfDay?)>,
 ) {
   empty = blanks.map(((day, clock)) => WorkLog { date: day, start: clock, end: clock })
-  expect measure(logs + empty, usual) == measure(logs, usual)
-}
-
-test "work with no pause counts the same, however it's cut into rows" (
-  shifts: List<(Several, HalfHour, HalfHour, Bool, HalfHour?)>,
-  min_logged_days: Several,
-  min_percent: Percent,
-) {
-  var whole = List<WorkLog>(), rows = List<WorkLog>()
-  for (day, start, length, is_cut_at_midnight, other_cut) in shifts {
-    from = 1440 * day + 30 * start
-    to = from + 30 * length
-    whole.push(worked(from, to))
-
-    var cuts: List<Int> = [from, to]
-    if is_cut_at_midnight { cuts.push(1440 * (day + 1)) }
-    if other_cut is some(after) { cuts.push(from + 30 * after) }
-    edges = cuts.filter(cut => cut <= to).sorted()
-    for at in 1..edges.size { rows.push(worked(edges[at - 1], edges[at])) }
-  }
-
-  rule = FixedHoursRule { ..usual, min_logged_days, min_percent }
-  expect measure(rows, rule) == measure(whole, rule)
+  expect measure(logs + empty, usual_rule) == measure(logs, usual_rule)
 }
 
 type DaytimeHour = Int where 8 <= it < 20
 
 test "work between 08:00 and 20:00 counts once for each date, under any rule" (
-  shifts: List<(Several, DaytimeHour, DaytimeHour)>,
+  shifts: List<(OneToSix, DaytimeHour, DaytimeHour)>,
   rule: FixedHoursRule,
 ) {
   logs = shifts.map(
@@ -351,7 +248,7 @@ test "the search finds as many days as trying every schedule" (
     best = max(best, minutes.count(day => (day.0 - start).abs() <= tolerance))
   }
 
-  hours = measure(logs, FixedHoursRule { ..usual, tolerance_minutes: tolerance })
+  hours = measure(logs, FixedHoursRule { ..usual_rule, tolerance_minutes: tolerance })
   expect hours == Hours { logged_days: minutes.size, regular_days: best }
 }
 
@@ -375,7 +272,7 @@ fn logs_of(shifts: [(Drift, NearQuarter, NearQuarter)]) -> List<WorkLog> {
 
 test "shifts around noon and midnight, in any order, match the model" (
   shifts: List<(Drift, NearQuarter, NearQuarter)>,
-  min_logged_days: Several,
+  min_logged_days: OneToSix,
   tolerance_minutes: Slack,
   min_percent: Percent,
 ) {
@@ -386,7 +283,7 @@ test "shifts around noon and midnight, in any order, match the model" (
 
 test "ignoring the ends never makes the hours look freer" (
   shifts: List<(Drift, NearQuarter, NearQuarter)>,
-  min_logged_days: Several,
+  min_logged_days: OneToSix,
   tolerance_minutes: Slack,
   min_percent: Percent,
 ) {

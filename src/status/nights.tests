@@ -1,47 +1,88 @@
-// Work around midnight, from the logs to the band.
+// The tests of hours.stet that are about work around midnight, in the whole and then the stretch.
 import time { Date }
-import ./drawn { HalfHour, MorningWeek, OneToEight, OneToFour, worked }
+import ./drawn { HalfHour, MorningWeek, OneToEight, OneToFour, OneToSix, worked }
 import ./factors { Factor }
 import ./findings { Basis }
-import ./hours { Hours }
-import ./records { Answers, Freelancer, Records, Terms, WorkLog }
-import ./rules { Percent, Rules }
+import ./hours { Hours, measure }
+import ./records { Freelancer, WorkLog }
+import ./rules { FixedHoursRule, Percent, Rules }
 import ./samples {
-  contract, date, demo_rules, invoice, leaning_and_contradicted, recent_rules, work_log, verdict_of,
+  december, demo_rules, in_december, invoice, leaning_and_contradicted, office_week, recent_rules,
+  under_contract, usual_rule, verdict_of, weekdays, work_log,
 }
-import ./status
 import ./verdicts { Verdict }
 
-// Contract A denies fixed hours, and the answers leave the band to depend on them.
-fn under_contract(from: Text, to: Text, take work_logs: List<WorkLog>) -> Freelancer {
-  given = Answers {
-    by: "Lead",
-    about: date(to),
-    supervision: true,
-    company_equipment: false,
-    personal_service: true,
-  }
+test "a night shift is regular whether it ends, starts or pauses around midnight" {
+  ends = [work_log("2026-03-02", "16:00", "23:55"), work_log("2026-03-03", "16:00", "00:05")]
+  starts = [work_log("2026-03-02", "00:05", "08:00"), work_log("2026-03-02", "23:55", "08:00")]
+  pauses = [
+    work_log("2026-03-02", "22:00", "02:00"),
+    work_log("2026-03-03", "03:00", "06:00"),
+    work_log("2026-03-03", "22:00", "02:00"),
+    work_log("2026-03-04", "03:00", "06:00"),
+  ]
 
-  Freelancer {
-    id: "F1",
-    name: "An",
-    contracts: [contract("A", from, to, Terms { fixed_hours: false })],
-    work_logs,
-    answers: [given],
-  }
+  two_nights = Hours { logged_days: 2, regular_days: 2 }
+  expect measure(ends, usual_rule) == two_nights
+  expect measure(starts, usual_rule) == two_nights
+  expect measure(pauses, usual_rule) == two_nights
 }
 
-fn in_december(take logs: List<WorkLog>) -> Verdict {
-  verdict_of(under_contract("2026-12-06", "2026-12-13", logs))
+test "too few regular nights show nothing, though they touch enough dates" {
+  nights = [
+    work_log("2026-03-02", "22:00", "02:00"),
+    work_log("2026-03-03", "03:00", "06:00"),
+    work_log("2026-03-03", "22:00", "02:00"),
+    work_log("2026-03-04", "03:00", "06:00"),
+  ]
+
+  rule = FixedHoursRule { ..usual_rule, min_logged_days: 3 }
+  expect measure(nights, rule) == Hours { logged_days: 2, regular_days: 2 }
+  expect measure(nights, rule).are_fixed(rule) is none
 }
 
-fn december(day: Int, start: Text, end: Text) -> WorkLog {
-  work_log("2026-12-{day.zero_pad(2)}", start, end)
+test "too few nights show nothing, even if one of them ran late" {
+  nights = [
+    work_log("2026-03-02", "22:00", "02:00"),
+    work_log("2026-03-03", "03:00", "06:00"),
+    work_log("2026-03-05", "22:00", "02:00"),
+    work_log("2026-03-06", "03:00", "08:00"),
+  ]
+
+  rule = FixedHoursRule { ..usual_rule, min_logged_days: 3 }
+  expect measure(nights, rule).are_fixed(rule) is none
 }
 
-const weekdays = [7, 8, 9, 10, 11]
+test "a working day may run past both noon and midnight" {
+  logs = [
+    work_log("2026-03-02", "11:00", "15:00"),
+    work_log("2026-03-02", "16:00", "20:00"),
+    work_log("2026-03-03", "00:30", "02:00"),
+    work_log("2026-03-03", "11:00", "15:00"),
+    work_log("2026-03-03", "16:00", "20:00"),
+    work_log("2026-03-04", "00:30", "02:00"),
+  ]
 
-fn office_week() -> List<WorkLog> { weekdays.map(day => december(day, "08:00", "17:00")) }
+  expect measure(logs, usual_rule) == Hours { logged_days: 2, regular_days: 2 }
+}
+
+test "overtime is over by 05:00, and within 23 hours of the day's start" {
+  (start, end, days) =
+    each(("08:00", "05:00", 1), ("08:00", "05:01", 2), ("04:00", "03:00", 1), ("04:00", "03:01", 2))
+  logs = [work_log("2026-03-02", start, "12:00"), work_log("2026-03-03", "02:00", end)]
+  expect measure(logs, usual_rule).logged_days == days
+}
+
+test "a night that runs into the next day's work with no pause is one shift with it" {
+  logs = [work_log("2026-03-02", "22:00", "08:00"), work_log("2026-03-03", "08:00", "21:00")]
+  expect measure(logs, usual_rule).logged_days == 1
+}
+
+test "an early worker's next morning isn't overtime, even if it's over by 05:00" {
+  mornings = ["2026-03-02", "2026-03-03", "2026-03-04"].map(day => work_log(day, "02:00", "04:00"))
+  expect measure(mornings + [work_log("2026-03-03", "19:30", "20:30")], usual_rule)
+    == Hours { logged_days: 3, regular_days: 3 }
+}
 
 test "overnight overtime isn't freedom, in one row or in two" {
   whole = [7, 9].map(day => december(day, "22:00", "05:00"))
@@ -86,15 +127,46 @@ test "an early worker's evenings aren't freedom" {
   expect leaning_and_contradicted(verdict, :fixed_hours) == (:employment, ["A"])
 }
 
-test "free mornings aren't fixed hours, however regular the afternoons are" {
-  mornings = [(7, "06:00"), (8, "07:15"), (9, "08:30"), (10, "09:45"), (11, "11:00")]
-  verdict = in_december(mornings.flat_map(((day, start)) => [
-    december(day, start, "12:00"),
-    december(day, "13:30", "17:00"),
-  ]))
+test "overtime that's over by 05:00 adds no working day, and moves no start" (
+  week: MorningWeek,
+  min_logged_days: OneToSix,
+  min_percent: Percent,
+) {
+  days = week.days.count(day => day is not none)
+  rule = FixedHoursRule { min_logged_days, tolerance_minutes: 30, min_percent }
+  expect measure(week.logs(), rule) == Hours { logged_days: days, regular_days: days }
+}
 
-  expect verdict.practice.hours == Hours { logged_days: 5, regular_days: 1 }
-  expect leaning_and_contradicted(verdict, :fixed_hours) == (:independence, [])
+test "an evening's work on the day before is at most one odd day, whatever overtime follows" (
+  week: MorningWeek,
+  evening: (OneToSix, OneToSix),
+) {
+  (from, to) = (60 * (17 + evening.0), 60 * (17 + evening.0 + evening.1))
+  days = week.days.count(day => day is not none)
+  rule = FixedHoursRule { ..usual_rule, min_percent: max(1, 100 * days / (days + 1)) }
+  expect measure([worked(from, to)] + week.logs(), rule).are_fixed(rule) != false
+}
+
+test "work with no pause counts the same, however it's cut into rows" (
+  shifts: List<(OneToSix, HalfHour, HalfHour, Bool, HalfHour?)>,
+  min_logged_days: OneToSix,
+  min_percent: Percent,
+) {
+  var whole = List<WorkLog>(), rows = List<WorkLog>()
+  for (day, start, length, is_cut_at_midnight, other_cut) in shifts {
+    from = 1440 * day + 30 * start
+    to = from + 30 * length
+    whole.push(worked(from, to))
+
+    var cuts: List<Int> = [from, to]
+    if is_cut_at_midnight { cuts.push(1440 * (day + 1)) }
+    if other_cut is some(after) { cuts.push(from + 30 * after) }
+    edges = cuts.filter(cut => cut <= to).sorted()
+    for at in 1..edges.size { rows.push(worked(edges[at - 1], edges[at])) }
+  }
+
+  rule = FixedHoursRule { ..usual_rule, min_logged_days, min_percent }
+  expect measure(rows, rule) == measure(whole, rule)
 }
 
 // They kept free hours in June, and the stretch begins on 1 July.

@@ -3,7 +3,7 @@ import time { Date, TimeOfDay }
 import ./factors { Factor }
 import ./findings { Leaning }
 import ./records { Answers, Contract, Dong, Freelancer, Invoice, Records, Terms, WorkLog }
-import ./rules { Rules }
+import ./rules { FixedHoursRule, Rules }
 import ./status { Assessment }
 import ./verdicts { Verdict }
 
@@ -22,6 +22,8 @@ pub fn rules_with_recent_days(days: Str) -> Text {
 
 // An engagement that ends with 2026 has a stretch from 1 July.
 pub fn recent_rules() -> Rules { Rules.from_json(rules_with_recent_days("184")) }
+
+pub const usual_rule = FixedHoursRule { min_logged_days: 2, tolerance_minutes: 30, min_percent: 80 }
 
 pub fn demo_records() -> Records { Records.from_json(records_json) }
 
@@ -80,6 +82,37 @@ pub fn same_answers(about: Text, is_yes: Bool) -> Answers {
 pub fn for_2026() -> Freelancer {
   Freelancer { id: "F1", name: "An", contracts: [contract("A", "2026-01-01", "2026-12-31")] }
 }
+
+// Contract A denies fixed hours, and the answers leave the band to depend on them.
+pub fn under_contract(from: Text, to: Text, take work_logs: List<WorkLog>) -> Freelancer {
+  given = Answers {
+    by: "Lead",
+    about: date(to),
+    supervision: true,
+    company_equipment: false,
+    personal_service: true,
+  }
+
+  Freelancer {
+    id: "F1",
+    name: "An",
+    contracts: [contract("A", from, to, Terms { fixed_hours: false })],
+    work_logs,
+    answers: [given],
+  }
+}
+
+pub fn in_december(take logs: List<WorkLog>) -> Verdict {
+  verdict_of(under_contract("2026-12-06", "2026-12-13", logs))
+}
+
+pub fn december(day: Int, start: Text, end: Text) -> WorkLog {
+  work_log("2026-12-{day.zero_pad(2)}", start, end)
+}
+
+pub const weekdays = [7, 8, 9, 10, 11]
+
+pub fn office_week() -> List<WorkLog> { weekdays.map(day => december(day, "08:00", "17:00")) }
 
 // Their contract is for March 2026, and their logs begin on the 2nd.
 pub fn in_march(starts: [Str], terms: Terms = Terms {}) -> Freelancer {
