@@ -36,6 +36,41 @@ test "records with no engagement say so" with scenarios {
   })
 }
 
+// The one freelancer has these fields, besides an id and a name.
+fn write_freelancer(fields: Text) {
+  write_file(
+    "records",
+    `{"as_of": "2026-12-31", "freelancers": [{"id": "F1", "name": "An", ` + fields + "}]}",
+  )
+}
+
+test "a contract that has yet to start is no engagement" with scenarios {
+  with_demo(() => {
+    write_freelancer(`"contracts": [{"id": "A", "from": "2027-01-01"}]`)
+    expect run_command("rules records") == CommandResult { stdout: "No engagement has begun.\n" }
+  })
+}
+
+const december_contract = `"contracts": [{"id": "A", "from": "2026-12-06", "to": "2026-12-13"}]`
+
+test "a time of 24:00 is refused" with scenarios {
+  with_demo(() => {
+    log = `{"date": "2026-12-07", "start": "16:00", "end": "24:00"}`
+    write_freelancer("{december_contract}, \"work_logs\": [{log}]")
+    ran = run_command("rules records")
+    expect (ran.exit_code, ran.stdout) == (1, "")
+    expect ran.stderr.contains("work_logs[0].end")
+  })
+}
+
+test "rules with no tests are refused" with scenarios {
+  with_demo(() => {
+    write_freelancer(december_contract)
+    write_file("rules", rules_json.cut_text(`"tests"`).0 + `"tests": []}`)
+    expect run_command("rules records") == refused("rules: must have at least one test")
+  })
+}
+
 test "bad input is named, and no report is printed" with scenarios {
   with_demo(() => {
     expect run_command("rules").exit_code == 2

@@ -114,6 +114,12 @@ fn row_for(factor: Factor, printed: Text) -> Text {
   rows_under("Factors", printed)[Int(factor)].trim_prefix("{label(factor)} ")
 }
 
+test "too few working days are given as the reason" {
+  logs = samples.office_week() + [7, 9].map(day => samples.december(day, "22:00", "08:00"))
+  expect row_for(:fixed_hours, report_on(samples.under_contract("2026-12-06", "2026-12-13", logs)))
+    == "unknown hours logged on 3 days, too few to tell"
+}
+
 test "hours that cover too little give both counts, and say if a contract admits them" {
   (terms, row) = each(
     (Terms {}, "unknown times on 5 of 11 logged dates, too few to tell"),

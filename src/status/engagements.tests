@@ -1,4 +1,7 @@
-import ./samples { contract, date, invoice, work_log }
+import ./samples {
+  assessment_of, assessments_of, contract, date, invoice, rules_with_gap, work_log,
+}
+import ./verdicts { UncontractedWork }
 
 // February and March, which have 59 days, lie between the two contracts.
 fn with_a_break() -> Freelancer {
@@ -42,6 +45,27 @@ test "so does work that's invoiced" {
 test "work with no contract near it is an engagement of its own" {
   freelancer = Freelancer { ..with_a_break(), invoices: [invoice("2026-09-01", "2026-09-30", 1)] }
   expect found(freelancer, 30).map(one => one.contracts.size) == [1, 1, 0]
+}
+
+test "a weekend parts work that's only logged, if the gap is under 3" {
+  dates =
+    date("2026-12-07").through(date("2026-12-11")) + date("2026-12-14").through(date("2026-12-18"))
+  freelancer = Freelancer {
+    id: "F1",
+    name: "An",
+    work_logs: dates.map(day => WorkLog { date: day }),
+  }
+
+  weeks = assessments_of(freelancer, rules_with_gap(2))
+  expect weeks.map(week => week.verdict.practice.engaged_days) == [5, 5]
+  for week in weeks {
+    expect week.verdict.contradictions == [:no_contract(UncontractedWork { days: 5 })]
+  }
+
+  both = assessment_of(freelancer, rules_with_gap(3))
+  expect (both.from, both.to) == (date("2026-12-07"), date("2026-12-18"))
+  expect both.verdict.practice.engaged_days == 10
+  expect both.verdict.contradictions == [:no_contract(UncontractedWork { days: 10 })]
 }
 
 test "days after the assessment don't count" {

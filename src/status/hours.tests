@@ -5,7 +5,8 @@ import ./model
 import ./records { Answers, Terms }
 import ./rules { Percent }
 import ./samples {
-  date, december, in_december, in_march, leaning_and_contradicted, usual_rule, verdict_of, work_log,
+  date, december, in_december, in_march, leaning_and_contradicted, office_week, usual_rule,
+  verdict_of, work_log,
 }
 import ./verdicts { ContradictedTerm }
 
@@ -90,6 +91,16 @@ test "free mornings aren't fixed hours, however regular the afternoons are" {
 
   expect verdict.practice.hours == Hours { logged_days: 5, regular_days: 1 }
   expect leaning_and_contradicted(verdict, :fixed_hours) == (:independence, [])
+}
+
+test "extra work before the usual start, or on days off, can look free" {
+  early = in_december(office_week() + [8, 10].map(day => december(day, "06:00", "06:15")))
+  expect early.practice.hours == Hours { logged_days: 5, regular_days: 3 }
+  expect leaning_and_contradicted(early, :fixed_hours) == (:independence, [])
+
+  weekend = in_december(office_week() + [12, 13].map(day => december(day, "14:00", "15:00")))
+  expect weekend.practice.hours == Hours { logged_days: 7, regular_days: 5 }
+  expect leaning_and_contradicted(weekend, :fixed_hours) == (:independence, [])
 }
 
 test "an afternoon and the next morning are two days" {

@@ -1,7 +1,7 @@
 import time { Date }
 import ./model
-import ./records { Dong }
-import ./samples { invoice }
+import ./records { Dong, Freelancer }
+import ./samples { for_2026, invoice, leaning_and_contradicted, verdict_of }
 
 const three_quarters = DependenceRule { min_percent: 75 }
 
@@ -37,6 +37,26 @@ test "declaring no other income isn't the same as declaring nothing" {
   expect measure([january(900)], [year(0)], period) == Income { from_company: 900, from_others: 0 }
   expect measure([january(900)], [], period) is none
   expect measure([january(900)], [invoice("2026-02-01", "2026-02-28", 5)], period) is none
+}
+
+test "an invoice of 0 dong brings in the other income on its days" {
+  var freelancer = Freelancer {
+    ..for_2026(),
+    invoices: [invoice("2026-01-01", "2026-08-31", 300_000_000)],
+    other_income: [
+      invoice("2026-01-01", "2026-08-31", 0),
+      invoice("2026-09-01", "2026-12-31", 200_000_000),
+    ],
+  }
+
+  before = verdict_of(freelancer)
+  expect before.practice.income == Income { from_company: 300_000_000, from_others: 0 }
+  expect leaning_and_contradicted(before, :financial_dependence) == (:employment, [])
+
+  freelancer.invoices.push(invoice("2026-09-01", "2026-12-31", 0))
+  after = verdict_of(freelancer)
+  expect after.practice.income == Income { from_company: 300_000_000, from_others: 200_000_000 }
+  expect leaning_and_contradicted(after, :financial_dependence) == (:independence, [])
 }
 
 test "with no invoices, or no income at all, there's no share" {

@@ -7,8 +7,9 @@ import ./hours { Hours, measure }
 import ./records { Freelancer, WorkLog }
 import ./rules { FixedHoursRule, Percent, Rules }
 import ./samples {
-  december, demo_rules, in_december, invoice, leaning_and_contradicted, office_week, recent_rules,
-  under_contract, usual_rule, verdict_of, weekdays, work_log,
+  assessments_of, contract, december, demo_rules, in_december, invoice, leaning_and_contradicted,
+  office_week, recent_rules, rules_with_gap, under_contract, usual_rule, verdict_of, weekdays,
+  work_log,
 }
 import ./verdicts { Verdict }
 
@@ -94,6 +95,35 @@ test "overnight overtime isn't freedom, in one row or in two" {
   expect verdict.practice.hours == Hours { logged_days: 5, regular_days: 5 }
   expect leaning_and_contradicted(verdict, :fixed_hours) == (:employment, ["A"])
   expect verdict.band == :employee
+}
+
+test "nights that run into the next day's usual hours hide its start" {
+  one_night = in_december(office_week() + [december(7, "22:00", "08:00")])
+  expect one_night.practice.hours == Hours { logged_days: 5, regular_days: 4 }
+  expect leaning_and_contradicted(one_night, :fixed_hours) == (:employment, ["A"])
+
+  two_nights = in_december(office_week() + [7, 9].map(day => december(day, "22:00", "08:00")))
+  expect two_nights.practice.hours.logged_days == 3
+  expect leaning_and_contradicted(two_nights, :fixed_hours) == (:unknown, [])
+}
+
+test "the night's work is a start in a new engagement, but overtime in a renewed one" {
+  freelancer = Freelancer {
+    id: "F1",
+    name: "An",
+    contracts: [
+      contract("A", "2026-12-01", "2026-12-06"),
+      contract("B", "2026-12-07", "2026-12-13"),
+    ],
+    work_logs: office_week() + [december(6, "08:00", "17:00"), december(7, "00:30", "01:30")],
+  }
+
+  apart = assessments_of(freelancer, rules_with_gap(0))
+  expect apart.map(one => one.verdict.practice.hours)
+    == [Hours { logged_days: 1, regular_days: 1 }, Hours { logged_days: 5, regular_days: 4 }]
+  expect leaning_and_contradicted(apart[1].verdict, :fixed_hours) == (:employment, [])
+  expect verdict_of(freelancer, rules_with_gap(1)).practice.hours
+    == Hours { logged_days: 6, regular_days: 6 }
 }
 
 test "free evenings aren't fixed hours, in one row or in two" {

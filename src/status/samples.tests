@@ -12,6 +12,10 @@ pub const records_json: Str = embed "../../demo/records.json"
 
 pub fn demo_rules() -> Rules { Rules.from_json(rules_json) }
 
+pub fn rules_with_gap(renewal_gap_days: Size) -> Rules {
+  Rules { ..demo_rules(), renewal_gap_days }
+}
+
 pub fn rules_with_coverage(percent: Str) -> Text {
   rules_json.replace(`"tests"`, "\"min_coverage_percent\": {percent}, \"tests\"")
 }

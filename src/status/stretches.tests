@@ -116,6 +116,28 @@ test "a stale no still contradicts an earlier contract, but not one of the stret
   expect (both.band, both.band_without_unknowns) == (:employee, :employee)
 }
 
+test "the stretch sets aside a no from before its own first admission" {
+  admitted = Terms { supervision: true }
+  var freelancer = Freelancer {
+    ..for_2026(),
+    contracts: [
+      contract("A", "2026-01-01", "2026-06-30", admitted),
+      contract("B", "2026-07-01", "2026-09-30"),
+      contract("C", "2026-10-01", "2026-12-31", admitted),
+    ],
+    answers: [Answers { by: "Lead", about: date("2026-09-30"), supervision: false }],
+  }
+
+  early = verdict_of(freelancer, recent_rules())
+  expect leaning_and_basis(early, :supervision) == (:employment, :stale_evidence)
+  expect early.findings[Int(Factor.supervision)].in_practice is none
+  expect early.contradictions == [term_of("A", :supervision, in_practice: false, is_recent: false)]
+
+  freelancer.answers[0].about = date("2026-10-01")
+  expect samples.leaning_and_contradicted(verdict_of(freelancer, recent_rules()), :supervision)
+    == (:independence, ["A", "C"])
+}
+
 test "a factor can be contradicted both ways, and the earlier contract comes first" {
   var freelancer = drifted()
   freelancer.contracts[0].terms.fixed_hours = true

@@ -115,7 +115,7 @@ test "a break that's under way is measured from the last day of any work" {
 }
 
 test "with a gap of 0, a running contract goes on, but the next is another engagement" {
-  strict = Rules { ..demo_rules(), renewal_gap_days: 0 }
+  strict = samples.rules_with_gap(0)
   expect ahead(under([open_ended("2026-01-05")]), strict) == warning("2027-01-04", :borderline)
   expect ahead(signed_ahead(), strict) is none
 }
