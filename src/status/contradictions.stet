@@ -1,22 +1,20 @@
 // Lists where the contracts and the practice disagree.
 part of verdicts
 
-fn contradictions(
-  engagement: Engagement,
-  found: [Finding],
-  stretch: Stretch?,
-) -> List<Contradiction> {
+fn contradictions(engagement: Engagement, decisions: [Decision]) -> List<Contradiction> {
   claim if engagement.engaged_days > engagement.contracted_days {
     any one in result { one is :no_contract(_) }
   }
 
-  claim every finding in found { is_reported(finding, engagement.contracts, stretch, result) }
+  claim every decision in decisions {
+    every term in decision.contradicted { result.has(:term(term)) }
+  }
 
   claim every one in result {
     match one {
       :no_contract(work) =>
         work.days > 0 and work.days == engagement.engaged_days - engagement.contracted_days
-      :term(term) => any finding in found { is_real(term, finding, engagement.contracts, stretch) }
+      :term(term) => any decision in decisions { decision.contradicted.has(term) }
     }
   }
 
@@ -24,38 +22,15 @@ fn contradictions(
   days = engagement.engaged_days - engagement.contracted_days
   if days > 0 { all.push(:no_contract(UncontractedWork { days })) }
 
-  for finding in found {
-    terms = contradicted_terms(finding, engagement.contracts, stretch)
-    all.append(terms.map(term => Contradiction.term(term)))
+  for decision in decisions {
+    all.append(decision.contradicted.map(term => Contradiction.term(term)))
   }
 
   all
 }
 
-fn contradicted_terms(
-  finding: Finding,
-  contracts: [Contract],
-  stretch: Stretch?,
-) -> List<ContradictedTerm> {
-  claim every term in result { is_real(term, finding, contracts, stretch) }
-  claim every contract in contracts {
-    if contradicts(contract, finding, stretch) {
-      any term in result { names(term, contract, finding, stretch) }
-    }
-  }
-
-  factor = finding.factor
-  recent = stretch else return compare(factor, finding.in_practice, contracts, is_recent: none)
-  if finding.comparison is some(both) and both.basis != :whole {
-    compare(factor, both.in_whole, recent.earlier_contracts(contracts), is_recent: false)
-      + compare(factor, both.in_stretch, recent.own_contracts(contracts), is_recent: true)
-  } else {
-    compare(factor, finding.in_practice, contracts, is_recent: false)
-  }
-}
-
 // Returns one contradiction that names all the contracts which say the opposite, if any do.
-fn compare(
+fn contradicted_terms(
   factor: Factor,
   shown: Bool?,
   contracts: [Contract],
@@ -80,7 +55,7 @@ fn compare(
   }
 
   in_practice = shown else return []
-  ids = findings.decide(factor, in_practice, contracts).contradicted_contracts
+  ids = findings.contradicted_ids(factor, in_practice, contracts)
   if ids.is_empty() { return [] }
   [ContradictedTerm { factor, contracts: ids, in_practice, is_recent }]
 }
@@ -114,6 +89,18 @@ spec fn names(
     and term.contracts.has(contract.id)
     and contract.terms.say(term.factor) == (not term.in_practice)
     and term.is_recent == stretch.map(_ => is_recent_term(contract, finding, stretch))
+}
+
+// Each of the decision's terms is really contradicted, and none that's contradicted is left out.
+spec fn has_right_terms(decision: Decision, contracts: [Contract], stretch: Stretch?) -> Bool {
+  opaque
+  finding = decision.finding
+  are_real = every term in decision.contradicted { is_real(term, finding, contracts, stretch) }
+  are_real and every contract in contracts {
+    if contradicts(contract, finding, stretch) {
+      any term in decision.contradicted { names(term, contract, finding, stretch) }
+    }
+  }
 }
 
 spec fn is_reported(
@@ -158,61 +145,6 @@ spec fn lists_contradicted(finding: Finding, contracts: [Contract], stretch: Str
   has_each and every id in finding.contradicted_contracts {
     any contract in contracts {
       contract.id == id and contradicts(contract, finding, stretch)
-    }
-  }
-}
-
-// This holds in whichever renewal the term stands.
-pub proof fn contradicted_terms_are_reported(
-  engagement: Engagement,
-  rules: Rules,
-  contract: Contract,
-  finding: Finding,
-) {
-  require engagement.contracts.has(contract)
-  claim if judge(engagement, rules) returns verdict
-      and verdict.findings.has(finding)
-      and contradicts(contract, finding, verdict.stretch) {
-    any one in verdict.contradictions {
-      one is :term(term) and names(term, contract, finding, verdict.stretch)
-    }
-  }
-
-  if judge(engagement, rules) returns verdict {
-    prove verdict.contradictions == contradictions(engagement, verdict.findings, verdict.stretch)
-    prove every one in verdict.findings {
-      is_reported(one, engagement.contracts, verdict.stretch, verdict.contradictions)
-    }
-
-    if verdict.findings.has(finding) {
-      prove is_reported(finding, engagement.contracts, verdict.stretch, verdict.contradictions)
-    }
-  }
-}
-
-pub proof fn uncontracted_work_is_reported(engagement: Engagement, rules: Rules) {
-  require engagement.engaged_days > engagement.contracted_days
-  claim if judge(engagement, rules) returns verdict {
-    any one in verdict.contradictions { one is :no_contract(_) }
-  }
-}
-
-pub proof fn reported_contradictions_are_real(
-  engagement: Engagement,
-  rules: Rules,
-  reported: Contradiction,
-) {
-  spec verdict = judge(engagement, rules)
-
-  require verdict.contradictions.has(reported)
-
-  claim if reported is :no_contract(work) {
-    work.days > 0 and work.days == engagement.engaged_days - engagement.contracted_days
-  }
-
-  claim if reported is :term(term) {
-    any finding in verdict.findings {
-      is_real(term, finding, engagement.contracts, verdict.stretch)
     }
   }
 }

@@ -214,43 +214,36 @@ pub fn Practice.shows(self, factor: Factor, rules: Rules) -> Bool? {
   }
 }
 
-pub fn decide(factor: Factor, in_practice: Bool?, contracts: [Contract]) -> Finding {
-  claim result.factor == factor and result.in_practice == in_practice and result.comparison is none
-
+// Practice outranks paper, so the contracts matter only where it shows nothing.
+pub fn leaning(factor: Factor, in_practice: Bool?, contracts: [Contract]) -> Leaning {
   // Practice stands whatever the contracts say, and nothing else can show independence.
-  claim if in_practice == true { result.points_to == :employment }
-  claim (result.points_to == :independence) == (in_practice == false)
+  claim if in_practice == true { result == :employment }
+  claim (result == :independence) == (in_practice == false)
 
   // Until practice says otherwise, one contract that admits a factor is enough.
   claim if in_practice is none {
-    (result.points_to == :employment)
-      == any contract in contracts { contract.terms.say(factor) == true }
+    (result == :employment) == any contract in contracts { contract.terms.say(factor) == true }
   }
 
+  match in_practice {
+    some(true) => :employment
+    some(false) => :independence
+    none if contracts.any(contract => contract.terms.say(factor) == true) => :employment
+    none => :unknown
+  }
+}
+
+pub fn contradicted_ids(factor: Factor, in_practice: Bool?, contracts: [Contract]) -> List<Text> {
   // Each term that practice contradicts is reported, and no other.
-  claim result.contradicted_contracts
+  claim result
     == contracts
       .filter(contract => {
         in_practice is some(fact) and contract.terms.say(factor) is some(term) and term != fact
       })
       .map(contract => contract.id)
-  claim every contract in contracts {
-    if in_practice is some(fact) and contract.terms.say(factor) == (not fact) {
-      result.contradicted_contracts.has(contract.id)
-    }
-  }
 
-  held = in_practice else {
-    is_admitted = contracts.any(contract => contract.terms.say(factor) == true)
-    points_to: Leaning = if is_admitted { :employment } else { :unknown }
-    return Finding { factor, points_to, in_practice, contradicted_contracts: [] }
-  }
-
-  contradicted = contracts.filter(contract => contract.terms.say(factor) == (not held))
-  Finding {
-    factor,
-    points_to: if held { :employment } else { :independence },
-    in_practice,
-    contradicted_contracts: contradicted.map(contract => contract.id),
-  }
+  held = in_practice else return []
+  contracts
+    .filter(contract => contract.terms.say(factor) == (not held))
+    .map(contract => contract.id)
 }

@@ -9,8 +9,11 @@ fn signed(id: Text, supervision: Bool?) -> Contract {
 }
 
 fn outcome(practice: Bool?, paper: Bool?) -> (Leaning, Int) {
-  finding = decide(:supervision, practice, [signed("A", paper)])
-  (finding.points_to, finding.contradicted_contracts.size)
+  contracts = [signed("A", paper)]
+  (
+    leaning(:supervision, practice, contracts),
+    contradicted_ids(:supervision, practice, contracts).size,
+  )
 }
 
 test "practice outranks paper in both directions" {
@@ -33,8 +36,8 @@ test "paper alone can show employment, but never independence" {
 
 test "renewals can have different terms" {
   contracts = [signed("A", true), signed("B", false), signed("C", none)]
-  expect decide(:supervision, true, contracts).contradicted_contracts == ["B"]
-  expect decide(:supervision, none, contracts).points_to == :employment
+  expect contradicted_ids(:supervision, true, contracts) == ["B"]
+  expect leaning(:supervision, none, contracts) == :employment
 }
 
 test "each term speaks of its own factor" {

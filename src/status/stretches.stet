@@ -4,7 +4,7 @@ pub module
 import time { Date }
 import ./engagements { Engagement }
 import ./factors { Factor }
-import ./findings { Basis, Comparison, Finding, Practice }
+import ./findings { Basis, Comparison, Practice }
 import ./records { Contract }
 import ./rules { Band, Rules }
 
@@ -75,46 +75,13 @@ pub fn Stretch.earlier_contracts(self, contracts: [Contract]) -> List<Contract> 
   contracts.filter(contract => contract.ended_before(@from))
 }
 
+// Sets what the stretch shows of a factor beside what the whole does, and says which decides it.
+pub fn Stretch.compare(self, factor: Factor, in_whole: Bool?, rules: Rules) -> Comparison {
+  in_stretch = @practice.shows(factor, rules)
+  Comparison { in_whole, in_stretch, basis: basis_of(in_whole, in_stretch) }
+}
+
 fn basis_of(in_whole: Bool?, in_stretch: Bool?) -> Basis {
   if in_stretch == true and in_whole != true { return :recent_practice }
   if in_whole == false and in_stretch is none { :stale_evidence } else { :whole }
-}
-
-// `in_whole` and `contracts` are the whole engagement's.
-pub fn Stretch.decide(
-  self,
-  factor: Factor,
-  in_whole: Bool?,
-  contracts: [Contract],
-  rules: Rules,
-) -> Finding {
-  claim result.factor == factor
-  claim every id in result.contradicted_contracts {
-    any contract in contracts {
-      shown = if contract.ended_before(@from) and result.comparison is some(both) {
-        both.in_whole
-      } else {
-        result.in_practice
-      }
-
-      contract.id == id and shown is some(held) and contract.terms.say(factor) == (not held)
-    }
-  }
-
-  claim result.comparison is some(both)
-    and result.in_practice == if both.basis == :whole { both.in_whole } else { both.in_stretch }
-
-  in_stretch = @practice.shows(factor, rules)
-  comparison = Comparison { in_whole, in_stretch, basis: basis_of(in_whole, in_stretch) }
-  if comparison.basis == :whole {
-    return Finding { ..findings.decide(factor, in_whole, contracts), comparison }
-  }
-
-  earlier = findings.decide(factor, in_whole, @earlier_contracts(contracts))
-  recent = findings.decide(factor, in_stretch, @own_contracts(contracts))
-  Finding {
-    ..recent,
-    contradicted_contracts: earlier.contradicted_contracts + recent.contradicted_contracts,
-    comparison,
-  }
 }

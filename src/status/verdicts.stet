@@ -1,7 +1,7 @@
 // Applies the lawyer's rules to one engagement.
 pub module
 
-part contradictions, proofs/verdicts
+part contradictions, proofs/contradictions, proofs/verdicts
 
 import json { Json }
 import ./changes { Change }
@@ -89,71 +89,143 @@ pub fn judge(engagement: Engagement, rules: Rules) -> Verdict {
     lists_contradicted(finding, engagement.contracts, result.stretch)
   }
 
-  // The lemmas in contradictions.stet say what this means for a user.
-  claim result.contradictions == contradictions(engagement, result.findings, result.stretch)
+  // Each term that practice contradicts is reported, in whichever renewal it stands.
+  claim every finding in result.findings {
+    is_reported(finding, engagement.contracts, result.stretch, result.contradictions)
+  }
+
+  // So is any work outside the contracts, and nothing else.
+  claim if engagement.engaged_days > engagement.contracted_days {
+    any one in result.contradictions { one is :no_contract(_) }
+  }
+
+  claim every one in result.contradictions {
+    match one {
+      :no_contract(work) =>
+        work.days > 0 and work.days == engagement.engaged_days - engagement.contracted_days
+      :term(term) => any finding in result.findings {
+        is_real(term, finding, engagement.contracts, result.stretch)
+      }
+    }
+  }
 
   practice = Practice.of(engagement, rules)
   stretch = Stretch.of(engagement, practice, rules)
-  found = decide_all(practice, stretch, engagement.contracts, rules)
+  decisions = decide_all(practice, stretch, engagement.contracts, rules)
+  found = decisions.map(decision => decision.finding)
   against = Factor.all.filter(factor => found[Int(factor)].points_to != :independence)
   established = Factor.all.filter(factor => found[Int(factor)].points_to == :employment)
   prove against == counted(found)
   proof more_factors_never_help(rules, established, against)
+  reported = contradictions(engagement, decisions)
+  proof right_terms_are_reported(engagement, decisions, stretch)
   Verdict {
     band: rules.band(against),
     band_without_unknowns: rules.band(established),
     practice,
     stretch,
     tests: rules.tests.map(test => run(test, against)),
-    contradictions: contradictions(engagement, found, stretch),
+    contradictions: reported,
     findings: found,
     changes: changes.find(rules, against),
   }
 }
+
+// A finding, and the terms that its `contradicted_contracts` are taken from.
+data Decision { finding: Finding, contradicted: List<ContradictedTerm> }
 
 fn decide_all(
   whole: Practice,
   stretch: Stretch?,
   contracts: [Contract],
   rules: Rules,
-) -> List<Finding> {
+) -> List<Decision> {
   claim result.size == Factor.all.size
-  claim result.map(finding => finding.factor) == Factor.all
-  claim every finding in result {
-    in_stretch = stretch?.practice.shows(finding.factor, rules)
-    follows_practice(finding, whole.shows(finding.factor, rules), in_stretch, stretch, contracts)
+  claim result.map(one => one.finding.factor) == Factor.all
+  claim every one in result {
+    in_stretch = stretch?.practice.shows(one.finding.factor, rules)
+    follows_practice(
+      one.finding,
+      whole.shows(one.finding.factor, rules),
+      in_stretch,
+      stretch,
+      contracts,
+    )
   }
 
-  claim every finding in result {
-    (finding.points_to == :independence) == is_ruled_out(finding.factor, whole, stretch, rules)
+  claim every one in result {
+    (one.finding.points_to == :independence)
+      == is_ruled_out(one.finding.factor, whole, stretch, rules)
   }
 
-  claim every finding in result { lists_contradicted(finding, contracts, stretch) }
-  claim every factor: Factor { result[Int(factor)].factor == factor }
+  claim every one in result { lists_contradicted(one.finding, contracts, stretch) }
+  claim every one in result { has_right_terms(one, contracts, stretch) }
+  claim every factor: Factor { result[Int(factor)].finding.factor == factor }
 
   Factor.all.map(factor => decide(factor, whole, stretch, contracts, rules))
 }
 
+// Where the stretch decides a factor, its own contracts are compared with its practice, and the
+// earlier ones with the whole's. Otherwise all of them are compared with the whole's.
 fn decide(
   factor: Factor,
   whole: Practice,
   stretch: Stretch?,
   contracts: [Contract],
   rules: Rules,
-) -> Finding {
-  claim result.factor == factor and lists_contradicted(result, contracts, stretch)
+) -> Decision {
+  claim result.finding.factor == factor
   claim follows_practice(
-    result,
+    result.finding,
     whole.shows(factor, rules),
     stretch?.practice.shows(factor, rules),
     stretch,
     contracts,
   )
-  claim (result.points_to == :independence) == is_ruled_out(factor, whole, stretch, rules)
+  claim (result.finding.points_to == :independence) == is_ruled_out(factor, whole, stretch, rules)
+  claim has_right_terms(result, contracts, stretch)
+  claim lists_contradicted(result.finding, contracts, stretch)
 
   in_whole = whole.shows(factor, rules)
-  recent = stretch else return findings.decide(factor, in_whole, contracts)
-  recent.decide(factor, in_whole, contracts, rules)
+  comparison = stretch.map(recent => recent.compare(factor, in_whole, rules))
+  if stretch is some(recent) and comparison is some(both) and both.basis != :whole {
+    (earlier, own) = (recent.earlier_contracts(contracts), recent.own_contracts(contracts))
+    terms = contradicted_terms(factor, in_whole, earlier, is_recent: false)
+      + contradicted_terms(factor, both.in_stretch, own, is_recent: true)
+    decision = Decision.of(factor, both.in_stretch, own, comparison, terms)
+    prove every term in decision.contradicted {
+      is_real(term, decision.finding, contracts, stretch)
+    }
+
+    prove has_right_terms(decision, contracts, stretch)
+    proof right_terms_give_the_ids(decision, contracts, stretch)
+    return decision
+  }
+
+  terms = contradicted_terms(factor, in_whole, contracts, is_recent: stretch.map(_ => false))
+  decision = Decision.of(factor, in_whole, contracts, comparison, terms)
+  prove has_right_terms(decision, contracts, stretch)
+  proof right_terms_give_the_ids(decision, contracts, stretch)
+  decision
+}
+
+// `contracts` are those that are compared with the deciding practice.
+fn Decision.of(
+  factor: Factor,
+  in_practice: Bool?,
+  contracts: [Contract],
+  comparison: Comparison?,
+  take contradicted: List<ContradictedTerm>,
+) -> Decision {
+  finding = Finding {
+    factor,
+    points_to: findings.leaning(factor, in_practice, contracts),
+    in_practice,
+    contradicted_contracts: contradicted.flat_map(term => term.contracts),
+    comparison,
+  }
+
+  Decision { finding, contradicted }
 }
 
 // The practice that decides the factor stands. If it shows nothing, one of the contracts that are
