@@ -17,8 +17,6 @@ pub data Engagement {
   invoices: List<Invoice>,
   other_income: List<Invoice>,
   work_logs: List<WorkLog>,
-  // A stretch keeps the logs from before it, since one of their working days can run into it.
-  earlier_logs: List<WorkLog> = [],
   answers: List<Answers>,
 }
 
@@ -67,7 +65,9 @@ pub fn find(freelancer: Freelancer, as_of: Date, gap: Size) -> List<Engagement> 
   claim every found in result { found.engaged_days <= found.span.last - found.span.first + 1 }
 
   // Each engagement has all of its own records, and no others.
-  claim every found in result { found.has_own_records(freelancer) }
+  claim every found in result { found.has_own_records(freelancer) } by {
+    dates_pick_the_same_records(freelancer, found)
+  }
 
   engaged = freelancer.engaged_spans(as_of)
   contracted = freelancer.contracted_spans(as_of)
@@ -91,7 +91,6 @@ pub spec fn Engagement.has_own_records(self, freelancer: Freelancer) -> Bool {
   @contracts == freelancer.contracts.filter(contract => @includes(contract.from))
     and @invoices == freelancer.invoices.filter(invoice => @includes(invoice.from))
     and @work_logs == freelancer.work_logs.filter(log => @includes(log.date))
-    and @earlier_logs.is_empty()
     and @answers == freelancer.answers.filter(given => @includes(given.about))
     and @other_income == other_income_during(@span, freelancer)
 }
@@ -120,12 +119,6 @@ pub fn Engagement.last_days(self, days: Positive) -> Engagement? {
       and recent.other_income == @other_income.filter(other => first_day <= other.to)
       and recent.work_logs == @work_logs.filter(log => first_day <= log.date)
       and recent.answers == @answers.filter(given => first_day <= given.about)
-  }
-
-  // The other logs are kept apart from its own.
-  claim if result is some(recent) {
-    first_day = Date.from_day_number(recent.span.first)
-    recent.earlier_logs == @earlier_logs + @work_logs.filter(log => log.date < first_day)
   }
 
   // Each of its days that any of the whole's records engage counts once, and no other.
@@ -168,7 +161,6 @@ pub fn Engagement.last_days(self, days: Positive) -> Engagement? {
     invoices: own.invoices,
     other_income: @other_income.filter(other => from <= other.to),
     work_logs: own.work_logs,
-    earlier_logs: @earlier_logs + @work_logs.filter(log => log.date < from),
     answers: @answers.filter(given => from <= given.about),
   }
 }

@@ -130,6 +130,5 @@ test "a stretch has the evidence of its first day, and none of the day before" {
   expect (stretch.engaged_days, stretch.contracted_days) == (31, 30)
   expect stretch.invoices == billed[1..] and stretch.other_income == billed[1..]
   expect stretch.work_logs == freelancer.work_logs[1..]
-  expect stretch.earlier_logs == freelancer.work_logs[..1]
   expect stretch.answers == freelancer.answers[1..]
 }

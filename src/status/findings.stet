@@ -50,87 +50,80 @@ pub data Replies {
 }
 
 pub fn Practice.of(engagement: Engagement, rules: Rules) -> Practice {
-  // The first three factors come from all of this engagement's evidence, by the lawyer's
-  // thresholds.
-  claim result.engaged_days == engagement.engaged_days
-  claim result.shows(:continuity, rules) == (engagement.engaged_days >= rules.continuity.min_days)
+  Practice.of_part(engagement, engagement, rules)
+}
+
+// `part` is all of `whole`, or its stretch. It's judged on its own evidence, except that continuity
+// is the whole's, and that the whole's logs show which working days began in it.
+pub fn Practice.of_part(part: Engagement, whole: Engagement, rules: Rules) -> Practice {
+  // The first three factors come from all of the evidence, by the lawyer's thresholds.
+  claim result.engaged_days == whole.engaged_days
+  claim result.shows(:continuity, rules) == (whole.engaged_days >= rules.continuity.min_days)
   claim heeds_coverage(
     result.shows(:fixed_hours, rules),
     result.thin_hours,
     measured: result.hours.are_fixed(rules.fixed_hours),
-    covered: coverage.timed_dates(engagement),
-    out_of: coverage.logged_dates(engagement),
+    covered: coverage.timed_dates(part),
+    out_of: coverage.logged_dates(part),
     rules: rules,
   )
   claim heeds_coverage(
     result.shows(:financial_dependence, rules),
     result.thin_income,
     measured: result.income?.is_dependent(rules.financial_dependence),
-    covered: coverage.paid_days(engagement),
-    out_of: engagement.engaged_days,
+    covered: coverage.paid_days(part),
+    out_of: part.engaged_days,
     rules: rules,
   )
 
   // Evidence that covers less than the lawyer's share never shows independence.
   claim if result.shows(:fixed_hours, rules) == false {
-    100 * coverage.timed_dates(engagement)
-      >= rules.min_coverage_percent * coverage.logged_dates(engagement)
+    100 * coverage.timed_dates(part) >= rules.min_coverage_percent * coverage.logged_dates(part)
   }
 
   claim if result.shows(:financial_dependence, rules) == false {
-    100 * coverage.paid_days(engagement) >= rules.min_coverage_percent * engagement.engaged_days
+    100 * coverage.paid_days(part) >= rules.min_coverage_percent * part.engaged_days
   }
 
   // The figures that are shown are the ones that were judged.
-  claim result.hours == hours.measure(
-    engagement.earlier_logs + engagement.work_logs,
-    rules.fixed_hours,
-    engagement.span,
-  )
-  claim result.income
-    == income.measure(engagement.invoices, engagement.other_income, engagement.span)
+  claim result.hours == hours.measure(whole.work_logs, rules.fixed_hours, part.span)
+  claim result.income == income.measure(part.invoices, part.other_income, part.span)
 
   // A question is answered no only if nobody said yes, and somebody said no about a day that isn't
   // before the first contract to admit the factor.
-  claim sums_up(
-    result.shows(:supervision, rules),
-    engagement,
-    :supervision,
-    given => given.supervision,
-  )
+  claim sums_up(result.shows(:supervision, rules), part, :supervision, given => given.supervision)
   claim sums_up(
     result.shows(:company_equipment, rules),
-    engagement,
+    part,
     :company_equipment,
     given => given.company_equipment,
   )
   claim sums_up(
     result.shows(:personal_service, rules),
-    engagement,
+    part,
     :personal_service,
     given => given.personal_service,
   )
 
-  logs = engagement.earlier_logs + engagement.work_logs
-  kept = hours.measure(logs, rules.fixed_hours, engagement.span)
-  earned = income.measure(engagement.invoices, engagement.other_income, engagement.span)
+  kept = hours.measure(whole.work_logs, rules.fixed_hours, part.span)
+  earned = income.measure(part.invoices, part.other_income, part.span)
   Practice {
-    engaged_days: engagement.engaged_days,
+    engaged_days: whole.engaged_days,
     hours: kept,
     income: earned,
     thin_hours: if kept.are_fixed(rules.fixed_hours) == false {
-      coverage.of_logs(engagement).if_below(rules.min_coverage_percent)
+      coverage.of_logs(part).if_below(rules.min_coverage_percent)
     } else {
       none
     },
     thin_income: if earned?.is_dependent(rules.financial_dependence) == false {
-      coverage.of_invoices(engagement).if_below(rules.min_coverage_percent)
+      coverage.of_invoices(part).if_below(rules.min_coverage_percent)
     } else {
       none
     },
-    supervision: replies(engagement, :supervision, given => given.supervision),
-    company_equipment: replies(engagement, :company_equipment, given => given.company_equipment),
-    personal_service: replies(engagement, :personal_service, given => given.personal_service),
+    supervision: replies(part, :supervision, given => given.supervision),
+    company_equipment: replies(part, :company_equipment, given => given.company_equipment),
+    personal_service: replies(part, :personal_service, given => given.personal_service),
   }
 }
 

@@ -34,18 +34,18 @@ pub fn Hours.are_fixed(self, rule: FixedHoursRule) -> Bool? {
   @regular_days * 100 >= @logged_days * rule.min_percent
 }
 
-// With a `period`, only the working days that began in it count. Pass the earlier logs too, since
-// they show whether the work on its first night belongs to the day before.
-pub fn measure(logs: [WorkLog], rule: FixedHoursRule, period: Span? = none) -> Hours {
+// Counts the working days that began in `period`. Pass the logs from before it too, since they show
+// whether the work on its first night belongs to the day before.
+pub fn measure(logs: [WorkLog], rule: FixedHoursRule, period: Span) -> Hours {
   // Too few logs with any time between their start and end can't show that the hours were free.
-  claim if logs.count(log => log.start != log.end and is_in(period, log.date.day_number()))
+  claim if logs.count(log => log.start != log.end and period.has(log.date.day_number()))
       < rule.min_logged_days {
     result.are_fixed(rule) is none
   }
 
   timed = logs.filter_map(stint_of)
   prove begun_in(period, timed)
-    <= logs.count(log => log.start != log.end and is_in(period, log.date.day_number()))
+    <= logs.count(log => log.start != log.end and period.has(log.date.day_number()))
   shifts = join(timed.sorted_by(stint => stint.start), has_no_pause)
   by_rest = tally(working_days(shifts, period, is_before_rest), rule.tolerance_minutes)
   if by_rest.are_fixed(rule) != false { return by_rest }
@@ -74,11 +74,11 @@ fn minute_of(clock: TimeOfDay) -> Int { clock.hour * 60 + clock.minute }
 // Joins logs into shifts, or shifts into working days. `parts` are earliest first, and each whole
 // runs from its first start to its last end.
 fn join(parts: [Stint], belongs: pure fn(Stint, Stint) -> Bool) -> List<Stint> {
-  claim every period: Span? { begun_in(period, result) <= begun_in(period, parts) }
+  claim every period: Span { begun_in(period, result) <= begun_in(period, parts) }
 
   var wholes = List<Stint>()
   for at, next in parts {
-    invariant every period: Span? { begun_in(period, wholes) <= begun_in(period, parts[..at]) }
+    invariant every period: Span { begun_in(period, wholes) <= begun_in(period, parts[..at]) }
 
     if wholes.last() is some(whole) and belongs(whole, next) {
       wholes[wholes.size - 1] = Stint { start: whole.start, end: max(whole.end, next.end) }
@@ -90,8 +90,8 @@ fn join(parts: [Stint], belongs: pure fn(Stint, Stint) -> Bool) -> List<Stint> {
   wholes
 }
 
-spec fn begun_in(period: Span?, stints: [Stint]) -> Int {
-  stints.count(stint => is_in(period, stint.first_date()))
+spec fn begun_in(period: Span, stints: [Stint]) -> Int {
+  stints.count(stint => period.has(stint.first_date()))
 }
 
 // Many timesheets start a new row at midnight, though nobody started work then.
@@ -99,20 +99,13 @@ fn has_no_pause(shift: Stint, log: Stint) -> Bool { log.start <= shift.end }
 
 fn working_days(
   shifts: [Stint],
-  period: Span?,
+  period: Span,
   belongs: pure fn(Stint, Stint) -> Bool,
 ) -> List<Stint> {
   claim result.size <= begun_in(period, shifts)
 
   join(shifts, (day, shift) => is_overtime(day, shift) or belongs(day, shift))
-    .filter(day => is_in(period, day.first_date()))
-}
-
-fn is_in(period: Span?, day: Int) -> Bool {
-  // The claim that earlier logs never make up for too few in a period rests on this.
-  claim result == if period is some(span) { span.first <= day <= span.last } else { true }
-
-  period?.has(day) else true
+    .filter(day => period.has(day.first_date()))
 }
 
 // The limit on the day's length keeps an early worker's next morning from passing for overtime.

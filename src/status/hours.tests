@@ -5,8 +5,8 @@ import ./model
 import ./records { Answers, Terms }
 import ./rules { Percent }
 import ./samples {
-  date, december, in_december, in_march, leaning_and_contradicted, office_week, usual_rule,
-  verdict_of, work_log,
+  date, december, hours_of, in_december, in_march, leaning_and_contradicted, office_week,
+  usual_rule, verdict_of, work_log,
 }
 import ./verdicts { ContradictedTerm }
 
@@ -24,14 +24,14 @@ test "a lunch break or a repeated entry is still one day, and a log with no time
     WorkLog { date: date("2026-03-04") },
   ]
 
-  expect measure(logs, usual_rule) == Hours { logged_days: 2, regular_days: 2 }
+  expect hours_of(logs, usual_rule) == Hours { logged_days: 2, regular_days: 2 }
 }
 
 test "the tolerance reaches both ways from the schedule" {
   early = work_log("2026-03-02", "08:30", "17:30")
-  expect measure([early, work_log("2026-03-03", "09:30", "18:30")], usual_rule).regular_days == 2
-  expect measure([early, work_log("2026-03-03", "09:31", "18:30")], usual_rule).regular_days == 1
-  expect measure([early, work_log("2026-03-03", "09:30", "18:31")], usual_rule).regular_days == 2
+  expect hours_of([early, work_log("2026-03-03", "09:30", "18:30")], usual_rule).regular_days == 2
+  expect hours_of([early, work_log("2026-03-03", "09:31", "18:30")], usual_rule).regular_days == 1
+  expect hours_of([early, work_log("2026-03-03", "09:30", "18:31")], usual_rule).regular_days == 2
 }
 
 test "starts agree if they're within the tolerance of one time" {
@@ -74,12 +74,12 @@ test "a tolerance of half a day fits every start, and counts each once" {
   ]
 
   rule = FixedHoursRule { ..usual_rule, tolerance_minutes: each(720, 100_000) }
-  expect measure(logs, rule) == Hours { logged_days: 3, regular_days: 3 }
+  expect hours_of(logs, rule) == Hours { logged_days: 3, regular_days: 3 }
 }
 
 test "a day isn't counted twice for having a lunch break" {
   logs = [work_log("2026-03-02", "09:00", "12:00"), work_log("2026-03-02", "13:00", "18:00")]
-  expect measure(logs, FixedHoursRule { ..usual_rule, min_percent: 50 }).logged_days == 1
+  expect hours_of(logs, FixedHoursRule { ..usual_rule, min_percent: 50 }).logged_days == 1
 }
 
 test "free mornings aren't fixed hours, however regular the afternoons are" {
@@ -112,7 +112,7 @@ test "an afternoon and the next morning are two days" {
     work_log("2026-03-08", "11:00", "20:00"),
   ]
 
-  expect measure(logs, FixedHoursRule { ..usual_rule, min_percent: 75 })
+  expect hours_of(logs, FixedHoursRule { ..usual_rule, min_percent: 75 })
     == Hours { logged_days: 5, regular_days: 3 }
 }
 
@@ -121,7 +121,7 @@ test "a split shift is regular even if its pause is as long as a rest" {
     work_log(day, "07:00", "09:00"),
     work_log(day, "21:00", "23:00"),
   ])
-  expect measure(logs, usual_rule) == Hours { logged_days: 2, regular_days: 2 }
+  expect hours_of(logs, usual_rule) == Hours { logged_days: 2, regular_days: 2 }
 }
 
 test "a day off that a timesheet gives as 00:00 to 00:00 doesn't show free hours" {
@@ -131,7 +131,7 @@ test "a day off that a timesheet gives as 00:00 to 00:00 doesn't show free hours
     work_log("2026-03-07", "00:00", "00:00"),
   ]
 
-  expect measure(logs, usual_rule) == Hours { logged_days: 2, regular_days: 2 }
+  expect hours_of(logs, usual_rule) == Hours { logged_days: 2, regular_days: 2 }
 }
 
 type ClockHour = Int where 0 <= it < 24
@@ -155,8 +155,8 @@ test "the same two shifts on every working day never show free hours" (
   }
 
   rule = FixedHoursRule { min_logged_days, tolerance_minutes: 0, min_percent }
-  expect measure(logs, rule).are_fixed(rule) != false
-  if logs.size / 2 >= min_logged_days { expect measure(logs, rule).are_fixed(rule) == true }
+  expect hours_of(logs, rule).are_fixed(rule) != false
+  if logs.size / 2 >= min_logged_days { expect hours_of(logs, rule).are_fixed(rule) == true }
 }
 
 type ClockMinute = Int where 0 <= it < 1440
@@ -180,7 +180,7 @@ test "any daily routine of up to 20 hours is fixed, whenever it starts" (
 
   days = lateness.count(late => late is not none)
   rule = FixedHoursRule { min_logged_days: max(days, 1), tolerance_minutes: 30, min_percent: 100 }
-  expect measure(logs, rule) == Hours { logged_days: days, regular_days: days }
+  expect hours_of(logs, rule) == Hours { logged_days: days, regular_days: days }
 }
 
 type DayLength = Int where 1 <= it <= 22 * 60
@@ -197,7 +197,7 @@ test "days that start together are fixed, whenever they end" (
   }
 
   rule = FixedHoursRule { min_logged_days: 1, tolerance_minutes: 30, min_percent: 100 }
-  expect measure(logs, rule) == Hours { logged_days: logs.size, regular_days: logs.size }
+  expect hours_of(logs, rule) == Hours { logged_days: logs.size, regular_days: logs.size }
 }
 
 type HourOfWork = Int where 0 <= it < 12
@@ -216,7 +216,7 @@ test "however erratic they are, too few working days show nothing" (
 
   min_logged_days = days.count(day => not day.1.is_empty()) + 1
   rule = FixedHoursRule { ..usual_rule, min_logged_days, min_percent }
-  expect measure(logs, rule).are_fixed(rule) is none
+  expect hours_of(logs, rule).are_fixed(rule) is none
 }
 
 test "logs with no hours in them make no difference to the working days" (
@@ -224,7 +224,7 @@ test "logs with no hours in them make no difference to the working days" (
   blanks: List<(Date, TimeOfDay?)>,
 ) {
   empty = blanks.map(((day, clock)) => WorkLog { date: day, start: clock, end: clock })
-  expect measure(logs + empty, usual_rule) == measure(logs, usual_rule)
+  expect hours_of(logs + empty, usual_rule) == hours_of(logs, usual_rule)
 }
 
 type DaytimeHour = Int where 8 <= it < 20
@@ -236,7 +236,7 @@ test "work between 08:00 and 20:00 counts once for each date, under any rule" (
   logs = shifts.map(
     ((day, a, b)) => worked(1440 * day + 60 * min(a, b), 1440 * day + 60 * (max(a, b) + 1))
   )
-  expect measure(logs, rule).logged_days == Set.of(logs.map(log => log.date)).size
+  expect hours_of(logs, rule).logged_days == Set.of(logs.map(log => log.date)).size
 }
 
 type Minute = Int where 0 <= it <= 12
@@ -259,7 +259,7 @@ test "the search finds as many days as trying every schedule" (
     best = max(best, minutes.count(day => (day.0 - start).abs() <= tolerance))
   }
 
-  hours = measure(logs, FixedHoursRule { ..usual_rule, tolerance_minutes: tolerance })
+  hours = hours_of(logs, FixedHoursRule { ..usual_rule, tolerance_minutes: tolerance })
   expect hours == Hours { logged_days: minutes.size, regular_days: best }
 }
 
@@ -289,7 +289,7 @@ test "shifts around noon and midnight, in any order, match the model" (
 ) {
   logs = logs_of(shifts)
   rule = FixedHoursRule { min_logged_days, tolerance_minutes, min_percent }
-  expect measure(logs, rule) == model.hours_kept(logs, rule)
+  expect hours_of(logs, rule) == model.hours_kept(logs, rule)
 }
 
 test "ignoring the ends never makes the hours look freer" (
@@ -301,6 +301,6 @@ test "ignoring the ends never makes the hours look freer" (
   logs = logs_of(shifts)
   rule = FixedHoursRule { min_logged_days, tolerance_minutes, min_percent }
   by_both_ends = model.hours_kept_at_both_ends(logs, rule).are_fixed(rule)
-  by_starts = measure(logs, rule).are_fixed(rule)
+  by_starts = hours_of(logs, rule).are_fixed(rule)
   expect by_starts == true or by_starts == by_both_ends
 }

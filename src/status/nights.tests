@@ -3,13 +3,13 @@ import time { Date }
 import ./drawn { HalfHour, MorningWeek, OneToEight, OneToFour, OneToSix, worked }
 import ./factors { Factor }
 import ./findings { Basis }
-import ./hours { Hours, measure }
+import ./hours { Hours }
 import ./records { Freelancer, WorkLog }
 import ./rules { FixedHoursRule, Percent, Rules }
 import ./samples {
-  assessments_of, contract, december, demo_rules, in_december, invoice, leaning_and_contradicted,
-  office_week, recent_rules, rules_with_gap, under_contract, usual_rule, verdict_of, weekdays,
-  work_log,
+  assessments_of, contract, december, demo_rules, hours_of, in_december, invoice,
+  leaning_and_contradicted, office_week, recent_rules, rules_with_gap, under_contract, usual_rule,
+  verdict_of, weekdays, work_log,
 }
 import ./verdicts { Verdict }
 
@@ -24,9 +24,9 @@ test "a night shift is regular whether it ends, starts or pauses around midnight
   ]
 
   two_nights = Hours { logged_days: 2, regular_days: 2 }
-  expect measure(ends, usual_rule) == two_nights
-  expect measure(starts, usual_rule) == two_nights
-  expect measure(pauses, usual_rule) == two_nights
+  expect hours_of(ends, usual_rule) == two_nights
+  expect hours_of(starts, usual_rule) == two_nights
+  expect hours_of(pauses, usual_rule) == two_nights
 }
 
 test "too few regular nights show nothing, though they touch enough dates" {
@@ -38,8 +38,8 @@ test "too few regular nights show nothing, though they touch enough dates" {
   ]
 
   rule = FixedHoursRule { ..usual_rule, min_logged_days: 3 }
-  expect measure(nights, rule) == Hours { logged_days: 2, regular_days: 2 }
-  expect measure(nights, rule).are_fixed(rule) is none
+  expect hours_of(nights, rule) == Hours { logged_days: 2, regular_days: 2 }
+  expect hours_of(nights, rule).are_fixed(rule) is none
 }
 
 test "too few nights show nothing, even if one of them ran late" {
@@ -51,7 +51,7 @@ test "too few nights show nothing, even if one of them ran late" {
   ]
 
   rule = FixedHoursRule { ..usual_rule, min_logged_days: 3 }
-  expect measure(nights, rule).are_fixed(rule) is none
+  expect hours_of(nights, rule).are_fixed(rule) is none
 }
 
 test "a working day may run past both noon and midnight" {
@@ -64,24 +64,24 @@ test "a working day may run past both noon and midnight" {
     work_log("2026-03-04", "00:30", "02:00"),
   ]
 
-  expect measure(logs, usual_rule) == Hours { logged_days: 2, regular_days: 2 }
+  expect hours_of(logs, usual_rule) == Hours { logged_days: 2, regular_days: 2 }
 }
 
 test "overtime is over by 05:00, and within 23 hours of the day's start" {
   (start, end, days) =
     each(("08:00", "05:00", 1), ("08:00", "05:01", 2), ("04:00", "03:00", 1), ("04:00", "03:01", 2))
   logs = [work_log("2026-03-02", start, "12:00"), work_log("2026-03-03", "02:00", end)]
-  expect measure(logs, usual_rule).logged_days == days
+  expect hours_of(logs, usual_rule).logged_days == days
 }
 
 test "a night that runs into the next day's work with no pause is one shift with it" {
   logs = [work_log("2026-03-02", "22:00", "08:00"), work_log("2026-03-03", "08:00", "21:00")]
-  expect measure(logs, usual_rule).logged_days == 1
+  expect hours_of(logs, usual_rule).logged_days == 1
 }
 
 test "an early worker's next morning isn't overtime, even if it's over by 05:00" {
   mornings = ["2026-03-02", "2026-03-03", "2026-03-04"].map(day => work_log(day, "02:00", "04:00"))
-  expect measure(mornings + [work_log("2026-03-03", "19:30", "20:30")], usual_rule)
+  expect hours_of(mornings + [work_log("2026-03-03", "19:30", "20:30")], usual_rule)
     == Hours { logged_days: 3, regular_days: 3 }
 }
 
@@ -164,7 +164,7 @@ test "overtime that's over by 05:00 adds no working day, and moves no start" (
 ) {
   days = week.days.count(day => day is not none)
   rule = FixedHoursRule { min_logged_days, tolerance_minutes: 30, min_percent }
-  expect measure(week.logs(), rule) == Hours { logged_days: days, regular_days: days }
+  expect hours_of(week.logs(), rule) == Hours { logged_days: days, regular_days: days }
 }
 
 test "an evening's work on the day before is at most one odd day, whatever overtime follows" (
@@ -174,7 +174,7 @@ test "an evening's work on the day before is at most one odd day, whatever overt
   (from, to) = (60 * (17 + evening.0), 60 * (17 + evening.0 + evening.1))
   days = week.days.count(day => day is not none)
   rule = FixedHoursRule { ..usual_rule, min_percent: max(1, 100 * days / (days + 1)) }
-  expect measure([worked(from, to)] + week.logs(), rule).are_fixed(rule) != false
+  expect hours_of([worked(from, to)] + week.logs(), rule).are_fixed(rule) != false
 }
 
 test "work with no pause counts the same, however it's cut into rows" (
@@ -196,7 +196,7 @@ test "work with no pause counts the same, however it's cut into rows" (
   }
 
   rule = FixedHoursRule { ..usual_rule, min_logged_days, min_percent }
-  expect measure(rows, rule) == measure(whole, rule)
+  expect hours_of(rows, rule) == hours_of(whole, rule)
 }
 
 // They kept free hours in June, and the stretch begins on 1 July.

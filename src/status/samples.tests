@@ -2,8 +2,10 @@
 import time { Date, TimeOfDay }
 import ./factors { Factor }
 import ./findings { Leaning }
+import ./hours { Hours }
 import ./records { Answers, Contract, Dong, Freelancer, Invoice, Records, Terms, WorkLog }
 import ./rules { FixedHoursRule, Rules }
+import ./spans { Span }
 import ./status { Assessment }
 import ./verdicts { Verdict }
 
@@ -42,6 +44,12 @@ pub fn assessment_of(freelancer: Freelancer, rules: Rules = demo_rules()) -> Ass
 
 pub fn verdict_of(freelancer: Freelancer, rules: Rules = demo_rules()) -> Verdict {
   assessment_of(freelancer, rules).verdict
+}
+
+// Counts every working day, whenever it began.
+pub fn hours_of(logs: [WorkLog], rule: FixedHoursRule) -> Hours {
+  calendar = Span { first: date("0000-01-01").day_number(), last: date("9999-12-31").day_number() }
+  hours.measure(logs, rule, calendar)
 }
 
 pub fn leaning_and_contradicted(verdict: Verdict, factor: Factor) -> (Leaning, List<Text>) {

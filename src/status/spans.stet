@@ -8,7 +8,12 @@ pub data Span { first: DayNumber, last: DayNumber } where first <= last
 
 pub fn Span.size(self) -> Int { @last - @first + 1 }
 
-pub fn Span.has(self, day: Int) -> Bool { @first <= day <= @last }
+pub fn Span.has(self, day: Int) -> Bool {
+  // Several claims share this test with their code, such as the one on too few logs in a period.
+  claim result == (@first <= day and day <= @last)
+
+  @first <= day <= @last
+}
 
 pub fn Span.contains(self, other: Span) -> Bool { @first <= other.first and other.last <= @last }
 

@@ -33,8 +33,7 @@ pub fn Stretch.of(engagement: Engagement, whole: Practice, rules: Rules) -> Stre
   claim if result is some(stretch) {
     rules.recent_days is some(days)
       and engagement.last_days(days) is some(own)
-      and stretch.practice
-        == Practice { ..Practice.of(own, rules), engaged_days: whole.engaged_days }
+      and stretch.practice == Practice.of_part(own, engagement, rules)
   }
 
   claim if result is some(stretch) {
@@ -43,7 +42,7 @@ pub fn Stretch.of(engagement: Engagement, whole: Practice, rules: Rules) -> Stre
   }
 
   recent = try engagement.last_days(try rules.recent_days)
-  practice = Practice { ..Practice.of(recent, rules), engaged_days: whole.engaged_days }
+  practice = Practice.of_part(recent, engagement, rules)
   Stretch {
     from: Date.from_day_number(recent.span.first),
     to: Date.from_day_number(recent.span.last),

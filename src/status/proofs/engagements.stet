@@ -39,3 +39,15 @@ proof fn a_start_is_in_one(freelancer: Freelancer, as_of: Date, found: [Engageme
     or freelancer.is_engaged_on(date.day_number(), as_of)
   claim found.count(one => one.includes(date)) == Int(date <= as_of)
 }
+
+// `find` sorts the records by `Span.has`, and its claim does by `Engagement.includes`.
+proof fn dates_pick_the_same_records(freelancer: Freelancer, found: Engagement) {
+  claim freelancer.contracts.filter(contract => found.span.has(contract.from.day_number()))
+    == freelancer.contracts.filter(contract => found.includes(contract.from))
+  claim freelancer.invoices.filter(invoice => found.span.has(invoice.from.day_number()))
+    == freelancer.invoices.filter(invoice => found.includes(invoice.from))
+  claim freelancer.work_logs.filter(log => found.span.has(log.date.day_number()))
+    == freelancer.work_logs.filter(log => found.includes(log.date))
+  claim freelancer.answers.filter(given => found.span.has(given.about.day_number()))
+    == freelancer.answers.filter(given => found.includes(given.about))
+}

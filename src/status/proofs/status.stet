@@ -48,12 +48,7 @@ proof fn own_answers_are_heeded(
     prove own.answers == engagement.answers.filter(given => recent.from <= given.about)
     prove own.contracts
       == engagement.contracts.filter(contract => not contract.ended_before(recent.from))
-    practice = Practice.of(own, rules)
-    prove recent.practice.shows(:supervision, rules) == practice.shows(:supervision, rules)
-    prove recent.practice.shows(:company_equipment, rules)
-      == practice.shows(:company_equipment, rules)
-    prove recent.practice.shows(:personal_service, rules)
-      == practice.shows(:personal_service, rules)
+    prove recent.practice == Practice.of_part(own, engagement, rules)
   }
 
   prove follows_answers(verdict, engagement.answers, engagement.contracts)
