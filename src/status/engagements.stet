@@ -4,11 +4,11 @@ pub module
 part proofs/engagements
 
 import time { Date }
-import ./records { Answers, Contract, Freelancer, Invoice, WorkLog }
+import ./records { Answers, Contract, Freelancer, Invoice, WorkLog, has_work_on }
 import ./rules { Positive }
 import ./spans { Span }
 
-// A run of renewals, with the records that touch it.
+// A run of renewals, or the last days of one, with the records that touch it.
 pub data Engagement {
   span: Span,
   engaged_days: Int,  // contracted, invoiced or logged
@@ -123,55 +123,39 @@ pub fn Engagement.last_days(self, days: Positive) -> Engagement? {
 
   // Each of its days that any of the whole's records engage counts once, and no other.
   claim if result is some(recent) {
-    recent.engaged_days
-      == range_list(recent.span.first, recent.span.last + 1).count(day => @has_work_on(day))
+    recent.engaged_days == range_list(recent.span.first, recent.span.last + 1)
+      .count(day => has_work_on(day, @contracts, @invoices, @work_logs))
   }
 
   if @span.size() <= days { return none }
 
   span = Span { first: @span.last - days + 1, last: @span.last }
   (from, to) = (Date.from_day_number(span.first), Date.from_day_number(span.last))
-
-  // Days are counted as they are for the whole, which doesn't need to know whose records they are.
-  own = Freelancer {
-    id: "",
-    name: "",
-    contracts: @contracts.filter(contract => not contract.ended_before(from)),
-    invoices: @invoices.filter(invoice => from <= invoice.to),
-    work_logs: @work_logs.filter(log => from <= log.date),
-  }
-
-  engaged = own.engaged_spans(to)
+  contracts = @contracts.filter(contract => not contract.ended_before(from))
+  invoices = @invoices.filter(invoice => from <= invoice.to)
+  work_logs = @work_logs.filter(log => from <= log.date)
+  engaged = records.spans_of_work(contracts, invoices, work_logs, to)
   proof spans.counts_days_where(
     engaged,
     span.first,
     span.last + 1,
-    day => own.is_engaged_on(day, to),
+    day => day <= span.last and has_work_on(day, contracts, invoices, work_logs),
   )
   proof count_same(
     range_list(span.first, span.last + 1),
-    day => own.is_engaged_on(day, to),
-    day => @has_work_on(day),
+    day => day <= span.last and has_work_on(day, contracts, invoices, work_logs),
+    day => has_work_on(day, @contracts, @invoices, @work_logs),
   )
   Engagement {
     span,
     engaged_days: spans.count_days(engaged, span),
-    contracted_days: spans.count_days(own.contracted_spans(to), span),
-    contracts: own.contracts,
-    invoices: own.invoices,
+    contracted_days: spans.count_days(records.spans_of_contracts(contracts, to), span),
+    contracts,
+    invoices,
     other_income: @other_income.filter(other => from <= other.to),
-    work_logs: own.work_logs,
+    work_logs,
     answers: @answers.filter(given => from <= given.about),
   }
-}
-
-spec fn Engagement.has_work_on(self, day: Int) -> Bool {
-  is_contracted = any contract in @contracts {
-    contract.from.day_number() <= day and if contract.to is some(to) { day <= to.day_number() }
-  }
-
-  is_invoiced = any one in @invoices { one.from.day_number() <= day <= one.to.day_number() }
-  is_contracted or is_invoiced or any log in @work_logs { log.date.day_number() == day }
 }
 
 // `status.assess` refuses any invoice, log or answer that's in none.

@@ -113,25 +113,55 @@ pub spec fn Freelancer.is_contracted_on(self, day: Int, as_of: Date) -> Bool {
 
 pub spec fn Freelancer.is_engaged_on(self, day: Int, as_of: Date) -> Bool {
   opaque
-  is_invoiced = any one in @invoices { one.from.day_number() <= day <= one.to.day_number() }
-  is_logged = any log in @work_logs { log.date.day_number() == day }
-  @is_contracted_on(day, as_of) or (day <= as_of.day_number() and (is_invoiced or is_logged))
+  day <= as_of.day_number() and has_work_on(day, @contracts, @invoices, @work_logs)
 }
 
 pub fn Freelancer.contracted_spans(self, as_of: Date) -> List<Span> {
   claim every day: Int { spans.covers(result, day) == @is_contracted_on(day, as_of) }
 
-  @contracts.filter_map(contract => contract.span(as_of))
+  spans_of_contracts(@contracts, as_of)
+}
+
+pub fn Freelancer.engaged_spans(self, as_of: Date) -> List<Span> {
+  claim every day: Int { spans.covers(result, day) == @is_engaged_on(day, as_of) }
+
+  spans_of_work(@contracts, @invoices, @work_logs, as_of)
+}
+
+pub fn spans_of_contracts(contracts: [Contract], as_of: Date) -> List<Span> {
+  contracts.filter_map(contract => contract.span(as_of))
 }
 
 // Practice outranks a contract's dates too, so a day that was invoiced or logged counts as engaged
 // even if no contract covers it.
-pub fn Freelancer.engaged_spans(self, as_of: Date) -> List<Span> {
-  claim every day: Int { spans.covers(result, day) == @is_engaged_on(day, as_of) }
+pub fn spans_of_work(
+  contracts: [Contract],
+  invoices: [Invoice],
+  logs: [WorkLog],
+  as_of: Date,
+) -> List<Span> {
+  claim every day: Int {
+    spans.covers(result, day)
+      == (day <= as_of.day_number() and has_work_on(day, contracts, invoices, logs))
+  }
 
-  invoiced = @invoices.filter_map(invoice => elapsed(invoice.from, invoice.to, as_of))
-  logged = @work_logs.filter_map(log => elapsed(log.date, log.date, as_of))
-  @contracted_spans(as_of) + invoiced + logged
+  invoiced = invoices.filter_map(invoice => elapsed(invoice.from, invoice.to, as_of))
+  logged = logs.filter_map(log => elapsed(log.date, log.date, as_of))
+  spans_of_contracts(contracts, as_of) + invoiced + logged
+}
+
+pub spec fn has_work_on(
+  day: Int,
+  contracts: [Contract],
+  invoices: [Invoice],
+  logs: [WorkLog],
+) -> Bool {
+  is_contracted = any contract in contracts {
+    contract.from.day_number() <= day and if contract.to is some(to) { day <= to.day_number() }
+  }
+
+  is_invoiced = any one in invoices { one.from.day_number() <= day <= one.to.day_number() }
+  is_contracted or is_invoiced or any log in logs { log.date.day_number() == day }
 }
 
 fn elapsed(from: Date, to: Date, as_of: Date) -> Span? {
