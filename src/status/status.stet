@@ -1,14 +1,16 @@
-// The library's entry point, which assesses every engagement in a company's records.
+// The library's entry point, which assesses every engagement in a company's records. It sorts each
+// freelancer's records by `engagements.find`, judges each engagement by `verdicts.judge`, and looks
+// ahead from the latest by `warnings.find`.
 pub module
 
-part proofs/status
+part refusals, specs/status, proofs/status
 
 import json { Json }
 import time { Date }
-import unicode
 import ./engagements { Engagement }
 import ./factors { Factor }
 import ./findings { Practice }
+import ./ids
 import ./records { Answers, Contract, Freelancer, Records }
 import ./rules { Rules }
 import ./verdicts { Verdict }
@@ -26,19 +28,6 @@ pub data Assessment {
 }
 
 pub Assessment is Json
-
-pub data Refusal { freelancer: Text, reason: Reason }
-pub type Reason = listed_twice | future_work(Date) | stray_answers(Date)
-
-pub Refusal is Shown {
-  fn text(self) -> Text {
-    "freelancer {@freelancer} " + match @reason {
-      :listed_twice => "is listed twice"
-      :future_work(day) => "has work logged or invoiced from {day}, which is after as_of"
-      :stray_answers(day) => "has answers about {day}, which is in none of their engagements"
-    }
-  }
-}
 
 // Returns one assessment for each engagement, in the order of the freelancers and then by date.
 pub fn assess(records: Records, rules: Rules) -> List<Assessment> fails Refusal {
@@ -67,7 +56,7 @@ pub fn assess(records: Records, rules: Rules) -> List<Assessment> fails Refusal 
   claim if succeeds {
     every j in 0..records.freelancers.size {
       every i in 0..j {
-        visible(records.freelancers[i].id) != visible(records.freelancers[j].id)
+        ids.visible(records.freelancers[i].id) != ids.visible(records.freelancers[j].id)
       }
     }
   }
@@ -102,7 +91,7 @@ pub fn assess(records: Records, rules: Rules) -> List<Assessment> fails Refusal 
 
     invariant are_distinct(done)
     invariant every key: Text {
-      seen.has(key) == any one in done { id_key(one.id) == key }
+      seen.has(key) == any one in done { ids.key(one.id) == key }
     }
 
     // Nobody so far had evidence that would have gone unseen.
@@ -115,7 +104,7 @@ pub fn assess(records: Records, rules: Rules) -> List<Assessment> fails Refusal 
     }
 
     // Two entries for one person would hide the renewals between them.
-    if not seen.add(id_key(freelancer.id)) {
+    if not seen.add(ids.key(freelancer.id)) {
       fail Refusal { freelancer: freelancer.id, reason: :listed_twice }
     }
 
@@ -131,124 +120,6 @@ pub fn assess(records: Records, rules: Rules) -> List<Assessment> fails Refusal 
   }
 
   assessments
-}
-
-// Two ids are one person's if they have the same key.
-fn id_key(id: Str) -> Text {
-  claim result == unicode.name_key(Text.from_chars(visible(id)))
-
-  // These go first, since one could hide a space at either end, or part a letter from its accent.
-  unicode.name_key(Text.from_chars(id.char_list().filter(c => not is_invisible(c))))
-}
-
-fn is_invisible(c: Char) -> Bool {
-  c is '\u{ad}' | '\u{200b}'..='\u{200f}' | '\u{2060}' | '\u{feff}'
-}
-
-spec fn are_distinct(freelancers: [Freelancer]) -> Bool {
-  every j in 0..freelancers.size {
-    every i in 0..j { id_key(freelancers[i].id) != id_key(freelancers[j].id) }
-  }
-}
-
-spec fn visible(id: Str) -> [Char] {
-  id.char_list().filter(c => not (Int(c) is 0xad | 0x200b..=0x200f | 0x2060 | 0xfeff))
-}
-
-spec fn has_no_stray_evidence(freelancer: Freelancer, found: [Engagement], as_of: Date) -> Bool {
-  freelancer.work_logs.all(log => log.date <= as_of)
-    and freelancer.invoices.all(invoice => invoice.from <= as_of)
-    and every given in freelancer.answers {
-      any one in found { one.includes(given.about) }
-    }
-}
-
-spec fn Assessment.includes(self, date: Date) -> Bool {
-  @from.day_number() <= date.day_number() <= @to.day_number()
-}
-
-spec fn Assessment.warns_soundly(self, freelancer: Freelancer, as_of: Date) -> Bool {
-  opaque
-  @freelancer == freelancer.id
-    and if @ahead is some(warning) {
-      as_of < warning.continuity_on
-        and freelancer.contracts.any(contract => contract.runs_on(warning.continuity_on))
-        and warning.band.severity >= @verdict.band.severity
-    }
-}
-
-spec fn covers_answers(assessments: [Assessment], freelancer: Freelancer) -> Bool {
-  every given in freelancer.answers {
-    any one in assessments {
-      one.freelancer == freelancer.id and one.includes(given.about)
-    }
-  }
-}
-
-spec fn Assessment.heeds_answers(self, freelancer: Freelancer) -> Bool {
-  opaque
-  answers = freelancer.answers.filter(given => @includes(given.about))
-  contracts = freelancer.contracts.filter(contract => @includes(contract.from))
-  @freelancer == freelancer.id and follows_answers(@verdict, answers, contracts)
-}
-
-spec fn follows_answers(verdict: Verdict, answers: [Answers], contracts: [Contract]) -> Bool {
-  opaque
-  follows_question(verdict, :supervision, answers, contracts, given => given.supervision)
-    and follows_question(
-      verdict,
-      :company_equipment,
-      answers,
-      contracts,
-      given => given.company_equipment,
-    )
-    and follows_question(
-      verdict,
-      :personal_service,
-      answers,
-      contracts,
-      given => given.personal_service,
-    )
-}
-
-spec fn follows_question(
-  verdict: Verdict,
-  factor: Factor,
-  answers: [Answers],
-  contracts: [Contract],
-  question: fn(Answers) -> Bool?,
-) -> Bool {
-  is_still_denied = if verdict.stretch is some(recent) {
-    is_denied(
-      factor,
-      answers.filter(given => recent.from <= given.about),
-      contracts.filter(contract => not contract.ended_before(recent.from)),
-      question,
-    )
-  } else {
-    true
-  }
-
-  shows_independence(verdict, factor)
-    == (is_denied(factor, answers, contracts, question) and is_still_denied)
-}
-
-spec fn shows_independence(verdict: Verdict, factor: Factor) -> Bool {
-  any finding in verdict.findings {
-    finding.factor == factor and finding.points_to == :independence
-  }
-}
-
-spec fn is_denied(
-  factor: Factor,
-  answers: [Answers],
-  contracts: [Contract],
-  question: fn(Answers) -> Bool?,
-) -> Bool {
-  answers.any(
-    given => question(given) == false
-      and not findings.is_before_admission(given.about, contracts, factor)
-  ) and not answers.any(given => question(given) == true)
 }
 
 fn assess_engagements(
@@ -305,24 +176,4 @@ fn assess_engagements(
       ahead,
     }
   })
-}
-
-// Evidence that's in no engagement would go unseen, so a slip in one date could change a band.
-fn misdated_evidence(freelancer: Freelancer, found: [Engagement], as_of: Date) -> Reason? {
-  claim (result is none) == has_no_stray_evidence(freelancer, found, as_of)
-
-  for log in freelancer.work_logs {
-    if log.date > as_of { return :future_work(log.date) }
-  }
-
-  for invoice in freelancer.invoices {
-    if invoice.from > as_of { return :future_work(invoice.from) }
-  }
-
-  for given in freelancer.answers {
-    day = given.about.day_number()
-    if not found.any(engagement => engagement.span.has(day)) { return :stray_answers(given.about) }
-  }
-
-  none
 }
