@@ -71,19 +71,6 @@ pub fn find(rules: Rules, against: [Factor]) -> List<Change> {
   found
 }
 
-// `left` may list the factors that remain in any order.
-pub proof fn keeps_its_promise(rules: Rules, against: [Factor], change: Change, left: [Factor]) {
-  require find(rules, against).has(change)
-  require every factor: Factor {
-    left.has(factor) == (against.has(factor) and not change.factors.has(factor))
-  }
-
-  claim rules.band(left) == change.band
-
-  more_factors_never_help(rules, without(against, change.factors), left)
-  more_factors_never_help(rules, left, without(against, change.factors))
-}
-
 spec fn is_part_of(part: [Factor], whole: [Factor]) -> Bool {
   every factor in part { whole.has(factor) }
 }

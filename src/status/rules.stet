@@ -1,6 +1,8 @@
 // The lawyer's rules, and the band that their tests give to a set of factors.
 pub module
 
+part proofs/rules
+
 import json { Json }
 import ./factors { Factor }
 
@@ -127,10 +129,3 @@ pub fn Rules.band(self, against: [Factor]) -> Band {
 
   worst
 }
-
-pub proof fn more_factors_never_help(rules: Rules, fewer: [Factor], more: [Factor]) {
-  require every factor in fewer { more.has(factor) }
-  claim rules.band(fewer).severity <= rules.band(more).severity
-}
-
-pub proof fn no_factors_means_contractor(rules: Rules) { claim rules.band([]) == :contractor }

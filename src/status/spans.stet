@@ -1,6 +1,8 @@
 // Arithmetic on runs of calendar days, which may overlap and come in any order.
 pub module
 
+part proofs/spans
+
 import time { Date, DayNumber }
 
 // Both ends are included.
@@ -103,8 +105,8 @@ pub fn count_days(spans: [Span], period: Span) -> Int {
 
     from = min(max(span.first, next), end)
     to = min(max(span.last + 1, from), end)
-    proof free_stretch(spans, period.first, next, from)
-    proof covered_stretch(spans, period.first, from, to)
+    proof free_days_add_nothing(spans, period.first, next, from)
+    proof covered_days_add_one_each(spans, period.first, from, to)
     count += to - from
     next = to
   }
@@ -137,8 +139,8 @@ pub fn nth_day_after(spans: [Span], start: DayNumber, n: Int, gap: Size) -> DayN
 
     first = max(span.first, last + 1)
     size = span.last - first + 1
-    proof free_stretch(spans, start + 1, last + 1, first)
-    proof covered_stretch(spans, start + 1, first, first + min(left, size))
+    proof free_days_add_nothing(spans, start + 1, last + 1, first)
+    proof covered_days_add_one_each(spans, start + 1, first, first + min(left, size))
     proof the_nth_day_is_unique(spans, start, n, gap)
     if left <= size { return first + left - 1 }
     left -= size
@@ -154,49 +156,4 @@ pub spec fn is_nth_day_after(day: Int, spans: [Span], start: Int, n: Int, gap: I
     and covers(spans, day)
     and days_covered(spans, start + 1, day + 1) == n
     and every passed in start..day { passed - start < gap or is_in_reach(spans, passed, gap) }
-}
-
-pub proof fn counts_days_where(spans: [Span], from: Int, to: Int, wanted: fn(Int) -> Bool) {
-  require every day: Int { covers(spans, day) == wanted(day) }
-  decreases to - from
-  claim days_covered(spans, from, to) == range_list(from, to).count(wanted)
-
-  if from < to { counts_days_where(spans, from, to - 1, wanted) }
-}
-
-proof fn no_nth_day_follows_a_break(spans: [Span], start: Int, n: Int, gap: Size, last: Int) {
-  require start <= last and days_covered(spans, start + 1, last + 1) < n
-  require every span in spans { span.last <= last or span.first - last > gap }
-  claim every day: Int { not is_nth_day_after(day, spans, start, n, gap) }
-
-  prove not is_in_reach(spans, last + gap, gap)
-}
-
-proof fn the_nth_day_is_unique(spans: [Span], start: Int, n: Int, gap: Int) {
-  claim every day: Int {
-    every other: Int {
-      if is_nth_day_after(day, spans, start, n, gap)
-          and is_nth_day_after(other, spans, start, n, gap) {
-        day <= other
-      }
-    }
-  }
-}
-
-proof fn free_stretch(spans: [Span], start: Int, from: Int, to: Int) {
-  require start <= from <= to
-  require from == to or every span in spans { span.last < from or to <= span.first }
-  decreases to - from
-  claim days_covered(spans, start, to) == days_covered(spans, start, from)
-
-  if from < to { free_stretch(spans, start, from, to - 1) }
-}
-
-proof fn covered_stretch(spans: [Span], start: Int, from: Int, to: Int) {
-  require start <= from <= to
-  require from == to or any span in spans { span.first <= from and to <= span.last + 1 }
-  decreases to - from
-  claim days_covered(spans, start, to) == days_covered(spans, start, from) + to - from
-
-  if from < to { covered_stretch(spans, start, from, to - 1) }
 }

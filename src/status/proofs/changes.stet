@@ -1,4 +1,4 @@
-// Why the search for changes misses nothing.
+// Why the search for changes misses nothing, and why each change gives its band.
 part of changes
 
 spec fn severity_after(rules: Rules, against: [Factor], removed: [Factor]) -> Int {
@@ -89,4 +89,17 @@ proof fn a_minimal_part_is_tried(
       is some(same) {
     order_is_ignored(rules, against, needed, same)
   }
+}
+
+// `left` may list the factors that remain in any order.
+pub proof fn keeps_its_promise(rules: Rules, against: [Factor], change: Change, left: [Factor]) {
+  require find(rules, against).has(change)
+  require every factor: Factor {
+    left.has(factor) == (against.has(factor) and not change.factors.has(factor))
+  }
+
+  claim rules.band(left) == change.band
+
+  more_factors_never_help(rules, without(against, change.factors), left)
+  more_factors_never_help(rules, left, without(against, change.factors))
 }
