@@ -23,8 +23,7 @@ fn Stint.first_date(self) -> Int { @start.floor_div(minutes_per_day) }
 
 // Returns none if too few days were logged to tell.
 pub fn Hours.are_fixed(self, rule: FixedHoursRule) -> Bool? {
-  // Having no logs doesn't show that the hours were free.
-  claim if @logged_days == 0 { result is none }
+  // Having too few logs, or none, doesn't show that the hours were free.
   claim (result is none) == (@logged_days < rule.min_logged_days)
   claim if result is some(is_fixed) {
     is_fixed == (100 * @regular_days / @logged_days >= rule.min_percent)

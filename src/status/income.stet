@@ -20,8 +20,6 @@ pub fn Income.is_dependent(self, rule: DependenceRule) -> Bool {
 // Only invoiced days are compared, so that a missing invoice doesn't look like independence.
 // Returns none if nothing is declared about other clients on those days, or nothing was earned.
 pub fn measure(invoices: [Invoice], other_income: [Invoice], period: Span) -> Income? {
-  claim if invoices.is_empty() or other_income.is_empty() { result is none }
-
   // There's a share only if other income is declared for a day of the period that was invoiced.
   claim if result is not none {
     any other in other_income {

@@ -131,14 +131,10 @@ fn assess_engagements(
   claim every at, one in result {
     one.freelancer == freelancer.id
       and one.name == freelancer.name
-      and one.from == Date.from_day_number(found[at].span.first)
-      and one.to == Date.from_day_number(found[at].span.last)
+      and one.from.day_number() == found[at].span.first
+      and one.to.day_number() == found[at].span.last
       and one.contracts == found[at].contracts.map(contract => contract.id)
       and one.verdict == verdicts.judge(found[at], rules)
-  }
-
-  claim every at, one in result {
-    one.from.day_number() == found[at].span.first and one.to.day_number() == found[at].span.last
   }
 
   claim every at, one in result {

@@ -113,9 +113,8 @@ pub fn judge(engagement: Engagement, rules: Rules) -> Verdict {
   stretch = Stretch.of(engagement, practice, rules)
   decisions = decide_all(practice, stretch, engagement.contracts, rules)
   found = decisions.map(decision => decision.finding)
-  against = Factor.all.filter(factor => found[Int(factor)].points_to != :independence)
+  against = factors_against(found)
   established = Factor.all.filter(factor => found[Int(factor)].points_to == :employment)
-  prove against == counted(found)
   proof more_factors_never_help(rules, established, against)
   reported = contradictions(engagement, decisions)
   proof right_terms_are_reported(engagement, decisions, stretch)
@@ -129,6 +128,14 @@ pub fn judge(engagement: Engagement, rules: Rules) -> Verdict {
     findings: found,
     changes: changes.find(rules, against),
   }
+}
+
+// Returns the factors that count toward employment. `found` has a finding for each factor, in
+// order.
+pub fn factors_against(found: [Finding]) -> List<Factor> {
+  claim result == counted(found)
+
+  Factor.all.filter(factor => found[Int(factor)].points_to != :independence)
 }
 
 // A finding, and the terms that its `contradicted_contracts` are taken from.

@@ -61,12 +61,10 @@ pub fn find(latest: Engagement, today: Verdict, contracts: [Contract], rules: Ru
     contract.full_span().has(Date.from_day_number(day).day_number())
   }
 
-  against = Factor.all.filter(
-    factor => factor == :continuity or today.findings[Int(factor)].points_to != :independence
-  )
+  against = verdicts.factors_against(today.findings) + [Factor.continuity]
+
+  // Adding continuity can't lower today's band.
   proof more_factors_never_help(rules, counted(today.findings), against)
-  proof more_factors_never_help(rules, counted(today.findings) + [Factor.continuity], against)
-  proof more_factors_never_help(rules, against, counted(today.findings) + [Factor.continuity])
   Warning { continuity_on: Date.from_day_number(day), band: rules.band(against) }
 }
 
