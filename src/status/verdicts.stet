@@ -130,8 +130,7 @@ pub fn judge(engagement: Engagement, rules: Rules) -> Verdict {
   }
 }
 
-// Returns the factors that count toward employment. `found` has a finding for each factor, in
-// order.
+// Returns the factors that count toward employment, given all of a verdict's findings.
 pub fn factors_against(found: [Finding]) -> List<Factor> {
   claim result == counted(found)
 
@@ -147,6 +146,7 @@ fn decide_all(
   contracts: [Contract],
   rules: Rules,
 ) -> List<Decision> {
+  // These repeat `decide`'s claims for the whole list. Without them, `judge`'s proof runs too long.
   claim result.size == Factor.all.size
   claim result.map(one => one.finding.factor) == Factor.all
   claim every one in result {
