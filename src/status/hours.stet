@@ -8,9 +8,11 @@ import ./spans { Span }
 
 const minutes_per_day = 24 * 60
 const rest_between_days = 12 * 60
-const longest_day = 20 * 60
 const end_of_night = 5 * 60
-const longest_day_with_overtime = 23 * 60  // from 06:00 to the end of the night
+
+// To join a working day, a later shift has to be over within one of these of the day's start.
+const limit_after_short_pause = 20 * 60
+const limit_for_overtime = 23 * 60  // from 06:00 to the end of the night
 
 // Of the days that have times in the logs, `regular_days` is the most whose starts agree.
 pub data Hours { logged_days: Size, regular_days: Size }
@@ -46,11 +48,12 @@ pub fn measure(logs: [WorkLog], rule: FixedHoursRule, period: Span) -> Hours {
   prove begun_in(period, timed)
     <= logs.count(log => log.start != log.end and period.has(log.date.day_number()))
   shifts = join(timed.sorted_by(stint => stint.start), has_no_pause)
-  by_rest = tally(working_days(shifts, period, is_before_rest), rule.tolerance_minutes)
-  if by_rest.are_fixed(rule) != false { return by_rest }
 
-  // A regular split shift can look erratic when its pause is taken for a rest.
-  tally(working_days(shifts, period, is_same_date), rule.tolerance_minutes)
+  // Working days are found by the rests between them. If the hours then look free, they're found
+  // again by date, since a regular split shift looks erratic when its pause is taken for a rest.
+  by_rest = tally(working_days(shifts, period, continues_by_rest), rule.tolerance_minutes)
+  if by_rest.are_fixed(rule) != false { return by_rest }
+  tally(working_days(shifts, period, continues_by_date), rule.tolerance_minutes)
 }
 
 pub fn has_times(log: WorkLog) -> Bool { stint_of(log) is not none }
@@ -96,29 +99,32 @@ spec fn begun_in(period: Span, stints: [Stint]) -> Int {
 // Many timesheets start a new row at midnight, though nobody started work then.
 fn has_no_pause(shift: Stint, log: Stint) -> Bool { log.start <= shift.end }
 
+// `continues` is one of the two ways below. In either, a day also has its overtime.
 fn working_days(
   shifts: [Stint],
   period: Span,
-  belongs: pure fn(Stint, Stint) -> Bool,
+  continues: pure fn(Stint, Stint) -> Bool,
 ) -> List<Stint> {
   claim result.size <= begun_in(period, shifts)
 
-  join(shifts, (day, shift) => is_overtime(day, shift) or belongs(day, shift))
+  join(shifts, (day, shift) => is_overtime(day, shift) or continues(day, shift))
     .filter(day => period.has(day.first_date()))
 }
 
 // The limit on the day's length keeps an early worker's next morning from passing for overtime.
 fn is_overtime(day: Stint, shift: Stint) -> Bool {
   next_midnight = (day.first_date() + 1) * minutes_per_day
-  shift.end <= min(next_midnight + end_of_night, day.start + longest_day_with_overtime)
+  shift.end <= min(next_midnight + end_of_night, day.start + limit_for_overtime)
 }
 
-fn is_same_date(day: Stint, shift: Stint) -> Bool { day.first_date() == shift.first_date() }
-
-// The limit on a day's length parts the days of someone who never takes a full rest.
-fn is_before_rest(day: Stint, shift: Stint) -> Bool {
-  shift.start - day.end < rest_between_days and shift.end <= day.start + longest_day
+// The first way to find working days, in which a day lasts until a full rest. The limit on its
+// length parts the days of someone who never takes one.
+fn continues_by_rest(day: Stint, shift: Stint) -> Bool {
+  shift.start - day.end < rest_between_days and shift.end <= day.start + limit_after_short_pause
 }
+
+// The second way, in which a day has the shifts that begin on its date.
+fn continues_by_date(day: Stint, shift: Stint) -> Bool { day.first_date() == shift.first_date() }
 
 fn tally(days: [Stint], tolerance: Size) -> Hours {
   Hours { logged_days: days.size, regular_days: most_on_one_schedule(days, tolerance) }

@@ -38,11 +38,12 @@ pub type Dong = Int where it >= 0
 // The dates are the first and last days of the work that's billed.
 pub data Invoice { from: Date, to: Date, dong: Dong } where from <= to, "ends before it starts"
 
-// A shift that ends before it starts runs past midnight, and belongs to the day on which it began.
+// One row of a timesheet, which starts on `date`, and runs past midnight if it ends before it
+// starts. It may be only part of a shift, or the day before's overtime (see hours.stet).
 pub data WorkLog { date: Date, start: TimeOfDay? = none, end: TimeOfDay? = none }
   where (start is none) == (end is none), "must have both start and end, or neither"
 
-// One person's answers about the engagement that was running on the day `about`.
+// One person's answers about an engagement. `about` is the latest of its days that they're true of.
 pub data Answers {
   by: Text,
   about: Date,
