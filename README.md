@@ -1,17 +1,167 @@
 # Contractor or Employee
 
-A Stet library, with a small command, that tests freelance engagements against your lawyer's
-employment status rules. It joins renewals into engagements, and gives each one a band
-(`contractor`, `borderline` or `employee`), the contradictions between its contracts and the way
-the work was done, and the factors that would have to change for a lower band.
+A company that keeps renewing a freelancer can end up treating them as staff. This program shows where
+that has happened. You give it your lawyer's employment status rules, and your records of contracts,
+invoices, work logs and answers about how the work was done. It joins each freelancer's renewals into
+**engagements,** and gives each engagement a **band:** `contractor`, `borderline` or `employee`. It
+also lists where the contracts and the practice disagree, and what would have to change for a lower
+band.
+
+It's a Stet library, with a small command. This page begins with an example, and then gives
+[the command](#the-command), [the input](#the-input), [how the factors are judged](#the-factors),
+[the library](#the-library), and what's [proved](#whats-proved) or [only tested](#whats-only-tested).
+[NOTES.md](NOTES.md) has the finer rules.
+
+## A first example
+These are the records of one freelancer, from [demo/first-records.json](demo/first-records.json). Her
+second contract says that she isn't supervised, but her project lead answers that she is.
+
+```json
+{
+  "as_of": "2026-12-31",
+  "freelancers": [
+    {
+      "id": "F6",
+      "name": "Đỗ Thu Hà",
+      "contracts": [
+        {"id": "HA-1", "from": "2026-01-01", "to": "2026-06-30"},
+        {"id": "HA-2", "from": "2026-07-01", "to": "2026-12-31", "terms": {"supervision": false}}
+      ],
+      "invoices": [{"from": "2026-01-01", "to": "2026-12-31", "dong": 100000000}],
+      "other_income": [{"from": "2026-01-01", "to": "2026-12-31", "dong": 300000000}],
+      "work_logs": [{"date": "2026-12-07", "start": "09:00", "end": "18:00"}],
+      "answers": [
+        {"by": "Project lead", "about": "2026-12-31",
+         "supervision": true, "company_equipment": false, "personal_service": false}
+      ]
+    }
+  ]
+}
+```
+
+In this project's folder, build the command, and run it on the demo's rules and those records. The
+demo's rules are made up, and aren't Vietnamese law.
 
     stet build
-    tmp/main demo/rules.json demo/records.json
-    tmp/main --json demo/rules.json demo/records.json
+    tmp/main demo/rules.json demo/first-records.json
 
-The first run prints [demo/report.txt](demo/report.txt). The demo's rules are made up, and aren't
-Vietnamese law. The command exits with 0 whatever the bands are, with 1 for input that it can't
-use, with 2 for a wrong command line, and with 3 if its output was lost.
+It prints this assessment.
+
+```text
+Đỗ Thu Hà (F6), 2026-01-01 to 2026-12-31
+  Band: BORDERLINE for now, but contractor if no unknown factor holds
+  Contracts: HA-1, HA-2
+  Factors:
+    continuity            employment    365 days
+    fixed hours           unknown       hours logged on 1 day, too few to tell
+    financial dependence  independence  25% of 400,000,000 dong came from the company
+    supervision           employment    yes from Project lead
+    company equipment     independence  no from Project lead
+    personal service      independence  no from Project lead
+  Tests:
+    Control          contractor  2 of 3
+    Overall picture  borderline  7 of 12
+  Contradictions:
+    supervision  no in HA-2, but yes in practice
+  What would have to change:
+    for contractor  continuity
+      or            fixed hours
+      or            supervision
+```
+
+Here's how to read it.
+- **The first line** names the engagement. Her two contracts have no break between them, so they're
+  one engagement of 365 days.
+- **The band** is the result. It says "for now" because it depends on a factor that's unknown. Unknown
+  factors count toward employment, so a new freelancer with a thin file can show as an employee.
+- **Factors** says whether each of the six points to employment or independence, and gives the
+  evidence. One logged day is too few to tell whether she keeps fixed hours.
+- **Tests** gives the band from each of the lawyer's tests, and the most serious is the engagement's.
+  "Control" needs all three of its conditions, and two of them count. "Overall picture" adds 2 points
+  for continuity, 2 for fixed hours and 3 for supervision, and is borderline from 6.
+- **Contradictions** lists the contract terms that the practice disproves, and any days of work
+  outside a contract. The practice is what counts.
+- **What would have to change** gives each way to a lower band on a line of its own. She would be a
+  contractor if any one of these three factors pointed to independence. Factors that have to change
+  together are joined by `+`. For an unknown factor, evidence may be all that it takes.
+
+For a longer example, `tmp/main demo/rules.json demo/records.json` prints
+[demo/report.txt](demo/report.txt).
+
+## The command
+
+    tmp/main [--json] [--drift] RULES RECORDS
+
+It prints one assessment for each engagement. With `--json` it prints them as JSON, and with `--drift`
+it prints only those whose band [recent practice](#recent-practice) has raised. It exits with 0
+whatever the bands are, with 1 for input that it can't use, with 2 for a wrong command line, and with
+3 if its output was lost.
+
+## The input
+Both files are JSON. Unknown names are refused, and every period includes both of its ends.
+
+### Rules
+These are the demo's, from [demo/rules.json](demo/rules.json).
+
+```json
+{
+  "renewal_gap_days": 30,
+  "continuity": {"min_days": 365},
+  "fixed_hours": {"min_logged_days": 5, "tolerance_minutes": 30, "min_percent": 80},
+  "financial_dependence": {"min_percent": 75},
+  "tests": [
+    {
+      "kind": "all",
+      "name": "Control",
+      "conditions": ["supervision", "fixed_hours", "personal_service"]
+    },
+    {
+      "kind": "weighted",
+      "name": "Overall picture",
+      "weights": {
+        "continuity": 2,
+        "fixed_hours": 2,
+        "financial_dependence": 3,
+        "supervision": 3,
+        "company_equipment": 1,
+        "personal_service": 1
+      },
+      "borderline_at": 6,
+      "employee_at": 9
+    }
+  ]
+}
+```
+
+Renewals that are less than `renewal_gap_days` apart are one engagement. The next three entries are the
+thresholds of [the factors](#the-factors). There are two optional entries as well.
+- `min_coverage_percent` is how much of an engagement the logs or invoices have to cover to show
+  independence. It's a whole number from 1 to 100, and is 50 if it's left out.
+- `recent_days` has an engagement's [last days](#recent-practice) judged on their own too. It's a whole
+  number of at least 1.
+
+There has to be at least one test, and the most serious band that any of them gives is the engagement's.
+- A test of kind `all` gives `employee` if all of its `conditions` hold, or `borderline` if it says
+  `"band": "borderline"`.
+- A `weighted` test adds up the whole-number `weights` of the factors that hold, and compares them
+  with `employee_at` and an optional `borderline_at`.
+
+### Records
+The records have `as_of`, which is the day of the assessment, and `freelancers`. Each freelancer has an
+`id`, a `name` and any of these lists.
+
+| List | Fields | Optional fields |
+|-|-|-|
+| `contracts` | `id`, `from` | `to`, and `terms`: true or false for any factor but continuity |
+| `invoices` to the company | `from` and `to`, which are the days of the work, and `dong` | |
+| `other_income` from other clients | the same, where 0 dong declares that there was none | |
+| `work_logs` | `date` | `start` and `end`, such as `"09:00"`. Midnight is `"00:00"`, and equal times count as none |
+| `answers` | `by`, and `about`, which is the latest day of the engagement that they're true of | true or false for `supervision`, `company_equipment` and `personal_service` |
+
+The records are refused if a log or an invoice starts after `as_of`, if an answer is about a day in
+none of that freelancer's engagements, or if an id is listed twice. Ids are compared without case,
+surrounding spaces or the invisible characters U+00AD, U+200B to U+200F, U+2060 and U+FEFF, wherever
+those stand.
 
 ## The factors
 Each factor points to employment when it's true.
@@ -26,6 +176,7 @@ Each factor points to employment when it's true.
 | `personal_service` | someone answers that the freelancer **can't** send a substitute |
 
 Hours are judged by their starts alone, so **a rota with different starts can still look free.**
+Dependence is unknown until some other income, even 0, is declared for an invoiced day.
 
 Only evidence of practice can show independence. Without any, a factor is `unknown`, unless a
 contract admits it. **Unknown factors count toward employment,** and the report also gives the band
@@ -44,11 +195,11 @@ answers aren't evidence, and the factor is employment by contract. One no about 
 start, or a later day, counts for the whole engagement, though it can go stale, as below.
 
 ## Working days
-Fixed hours counts working days, and compares when they began. They're found like this.
+Fixed hours counts working days, and compares when they began. They're found in these steps.
 1. **Logs that meet or overlap are one shift,** so a new row at midnight changes nothing.
 2. **A working day has every later shift that's over by 05:00 on the next date,** and within 23 hours
    of the day's start. That's its overtime, however long the pause before it was.
-3. Any other shift begins a working day if it follows a rest of 12 hours, or would stretch the day
+3. Any other shift begins a working day if it follows a rest of 12 hours, or would take the day
    past 20 hours. So a late evening and the next morning can be one day.
 4. Hours that then look free are judged again, so that split shifts are fixed. This time, the first
    shift of each date that isn't overtime begins a working day.
@@ -70,16 +221,19 @@ That's its **stretch.** An engagement that spans no more days than that has none
     tmp/main --drift demo/drift-rules.json demo/drift-records.json
 
 The first run shows one freelancer who has drifted into staff, and one whose practice has improved.
-`--drift` prints only the engagements whose band is higher than the whole alone gives, here
-[demo/drift-report.txt](demo/drift-report.txt). It works with `--json`, and exits with 1 if the
-rules have no `recent_days`. If there are none, it prints "No engagement has drifted.", or `[]`.
-It goes by the band in which unknown factors count, so **someone who is already "employee for now" on
-the whole alone is only in the full report.**
+The second prints [demo/drift-report.txt](demo/drift-report.txt).
+
+`--drift` prints only the engagements whose band is higher than the whole alone gives, even if that's
+only because evidence is stale. If there are none, it prints "No engagement has drifted.", or `[]` with
+`--json`. It exits with 1 if the rules have no `recent_days`. It goes by the band in which unknown
+factors count, so **someone who is already "employee for now" on the whole alone is only in the full
+report.**
 
 The stretch is judged by the same rules and thresholds. It has the answers that are dated in it, and
 the contracts that ran on any of its days. For hours, it has the working days that began in it, so
 the night before's overtime isn't one of them. Income is compared on its invoiced days, and coverage
-is out of its own logged dates or engaged days. Continuity is always the whole engagement's.
+is out of its own logged dates or engaged days. Continuity is always the whole engagement's. A no
+doesn't count in the stretch if it's from before the first of those contracts to admit the factor.
 
 | The whole's practice shows | The stretch's shows | The factor is | The report says |
 |-|-|-|-|
@@ -117,35 +271,19 @@ it's decided today. Unknown factors count toward employment, and the warning is 
 today's band. Nothing else in the report changes. A contract that hasn't begun isn't listed, and its
 terms count for nothing.
 
-## The input
-Both files are JSON. Unknown names are refused, and every period includes both of its ends.
-
-**Rules** ([demo/rules.json](demo/rules.json)) have `renewal_gap_days`, the thresholds above, and
-`tests`. `min_coverage_percent` is a whole number from 1 to 100, and is 50 if it's left out.
-`recent_days` is optional, and is a whole number of at least 1. The most serious band that any test
-gives is the engagement's.
-- A test of kind `all` gives `employee` if all of its `conditions` hold, or `borderline` if it says
-  `"band": "borderline"`.
-- A `weighted` test adds up the whole-number `weights` of the factors that hold, and compares them
-  with `employee_at` and an optional `borderline_at`.
-
-**Records** ([demo/records.json](demo/records.json)) have `as_of`, the day of the assessment, and
-`freelancers`. Each of those has an `id`, a `name` and any of these lists.
-
-| List | Fields | Optional fields |
-|-|-|-|
-| `contracts` | `id`, `from` | `to`, and `terms`: true or false for any factor but continuity |
-| `invoices` to the company | `from` and `to`, which are the days of the work, and `dong` | |
-| `other_income` from other clients | the same, where 0 dong declares that there was none | |
-| `work_logs` | `date` | `start` and `end`, such as `"09:00"`. Midnight is `"00:00"`, and equal times count as none |
-| `answers` | `by`, and `about`, which is the latest day of the engagement that they're true of | true or false for `supervision`, `company_equipment` and `personal_service` |
-
-Records that list an id twice are refused. Ids are compared without case, surrounding spaces or the
-invisible characters U+00AD, U+200B to U+200F, U+2060 and U+FEFF, wherever those stand.
-
 ## The library
-It's in src/status, and reaches no files or network by itself. Add it to your project with
-`stet add THIS_FOLDER/src/status hr/status`.
+The library is in src/status, and reaches no files or network by itself. To try it, run these commands
+in this project's folder. They make a new project beside it, with the library and the first example's
+two files.
+
+    stet new ../status-trial tool empty
+    cp demo/rules.json ../status-trial/rules.json
+    cp demo/first-records.json ../status-trial/records.json
+    library="$PWD/src/status"
+    cd ../status-trial
+    stet add "$library" hr/status
+
+Replace the new project's src/main.stet with this program.
 
 ```stet
 import io
@@ -162,13 +300,23 @@ fn main() {
 }
 ```
 
+A Stet program can read only the files that its package.stet allows. The first command below adds
+those two to it, and the second runs the program.
+
+    stet needs --fix
+    stet run
+
+It prints `Đỗ Thu Hà, from 2026-01-01: borderline`.
+
 `Rules` and `Records` are plain values, so you can also build them in code. `--json` prints the same
 assessments, whose fields are in [status.stet](src/status/status.stet) and
-[verdicts.stet](src/status/verdicts.stet). Totals of dong are in quotes there. Where independence
-rested on too little evidence, a verdict's `practice` has `thin_hours` or `thin_income`, with
-`covered_days` and `out_of`. Where noes were set aside, their question has `before_contract`, which
-is that contract's start. Where there's a warning, the assessment has `ahead`, with `continuity_on`
-and `band`.
+[verdicts.stet](src/status/verdicts.stet). Totals of dong are in quotes in the JSON. `assess` fails
+with a [`Refusal`](src/status/refusals.stet) if it refuses the records.
+
+Some fields are there only when they have something to say. Where independence rested on too little
+evidence, a verdict's `practice` has `thin_hours` or `thin_income`, with `covered_days` and `out_of`.
+Where noes were set aside, their question has `before_contract`, which is that contract's start. Where
+there's a warning, the assessment has `ahead`, with `continuity_on` and `band`.
 
 These fields are there only if the engagement has a stretch. The verdict's `practice` is still the
 whole's, and `verdict.has_drifted()` says whether `--drift` would list it.
@@ -183,7 +331,9 @@ A finding's `in_practice` is from the practice that decided it. Its `contradicte
 those whose term on that factor is contradicted, and `contradictions` says which way.
 
 ## What's proved
-These hold for any rules and records that are given to `assess`, whenever it returns or refuses them.
+`stet prove` checks that the statements below hold for any rules and records that are given to `assess`,
+whenever it returns or refuses them. Their claims are at the top of each function, and the helper
+lemmas are in src/status/proofs.
 
 For fixed hours and dependence, the proofs start from the days and dong that the report shows.
 **Counting the working days and apportioning the dong are only tested,** and a wrong count can give a
@@ -237,19 +387,23 @@ wrong band.
   all that it was billed, unless an invoice has days outside those that are judged.
 
 ## What's only tested
-- Sorting logs into shifts and working days, which of those began in the stretch, and counting the
-  regular ones. That includes that enough days give an answer, and that too few don't, even if each has
-  several logs, and that a new row at midnight changes neither count, in the whole or the stretch.
-- That overtime doesn't make hours look free. It's tested until 05:00 for days that start between 06:00
+`stet test --scripts` checks these on examples and generated inputs, but nothing proves them.
+- Tests check how logs are sorted into shifts and working days, which of those began in the stretch,
+  and how many are regular. They check that enough days give an answer, that too few don't, even if
+  each has several logs, and that a new row at midnight changes neither count, in the whole or the
+  stretch.
+- Overtime doesn't make hours look free. That's tested until 05:00 for days that start between 06:00
   and noon, in the whole and the stretch. For other starts, it's tested for a daily routine of up to 20
   hours whose pauses are under 12, or 22 hours in a single log.
-- The exact part of other income, or of an invoice that's unfinished or crosses the stretch's edge,
-  that falls on the invoiced days, and that rounding it never lowers the company's share.
-- The order of the contradictions and the changes, and that none is listed twice.
-- The names and the contract's date beside the answers, the exact count of conditions that's shown for
-  an `all` test, the total that a score is out of, and which reason a refusal gives.
-- That a report on a warning's day is the first to show continuity, if only contracts add days.
-- Reading the files, writing the report and the JSON, what `--drift` lists, and the exit codes.
+- The right part of other income, or of an invoice that's unfinished or crosses the stretch's edge,
+  falls on the invoiced days, and rounding it never lowers the company's share.
+- The contradictions and the changes come in order, and none is listed twice.
+- The details of an assessment are right. Those are the names and the contract's date beside the
+  answers, the exact count of conditions that's shown for an `all` test, the total that a score is out
+  of, and which reason a refusal gives.
+- A report on a warning's day is the first to show continuity, if only contracts add days.
+- The command reads its files, writes the report and the JSON, lists the right engagements for
+  `--drift`, and exits with the right code.
 
 Generated records and rules go through `assess`, and every field of the result is compared with
 [a plain model](src/status/model.tests) that walks the calendar a day at a time. test/large.py runs

@@ -3,6 +3,8 @@ import server/scenarios { CommandResult, run_command, write_file }
 import ./status/records { Contract, Freelancer }
 import ./status/samples { records_json, rules_json }
 
+const readme: Str = embed "../README.md"
+const first_records: Str = embed "../demo/first-records.json"
 const demo_report: Str = embed "../demo/report.txt"
 const drift_rules: Str = embed "../demo/drift-rules.json"
 const drift_records: Str = embed "../demo/drift-records.json"
@@ -21,6 +23,17 @@ fn with_demo(scene: fn()) {
 
 fn refused(message: Str) -> CommandResult {
   CommandResult { exit_code: 1, stderr: "status: {message}\n" }
+}
+
+test "README.md's first example runs as it's shown" with scenarios {
+  with_demo(() => {
+    write_file("records", first_records)
+    ran = run_command("rules records")
+    expect (ran.exit_code, ran.stderr) == (0, "")
+    expect readme.contains("```json\n{first_records}```")
+    expect readme.contains("```json\n{rules_json}```")
+    expect readme.contains("```text\n{ran.stdout}```")
+  })
 }
 
 test "the demo prints its report" with scenarios {
