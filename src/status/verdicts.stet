@@ -200,10 +200,8 @@ fn decide(
     terms = contradicted_terms(factor, in_whole, earlier, is_recent: false)
       + contradicted_terms(factor, both.in_stretch, own, is_recent: true)
     decision = Decision.of(factor, both.in_stretch, own, comparison, terms)
-    prove every term in decision.contradicted {
-      is_real(term, decision.finding, contracts, stretch)
-    }
-
+    proof group_terms_are_right(decision.finding, contracts, stretch, earlier, in_whole, false)
+    proof group_terms_are_right(decision.finding, contracts, stretch, own, both.in_stretch, true)
     prove has_right_terms(decision, contracts, stretch)
     proof right_terms_give_the_ids(decision, contracts, stretch)
     return decision
