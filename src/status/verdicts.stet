@@ -322,6 +322,8 @@ pub proof fn recent_days_never_lower_a_band(engagement: Engagement, rules: Rules
   claim without.band.severity <= verdict.band.severity
 
   the_whole_decides_alone(engagement, Rules { ..rules, recent_days: none })
+
+  // Nothing that the whole's practice shows depends on `recent_days`.
   the_whole_ignores_recent_days(verdict.practice, rules)
   if verdict.stretch is none { the_whole_decides_alone(engagement, rules) }
   no_band_is_below_either_alone(engagement, rules)
